@@ -1,0 +1,26 @@
+// What was decided for a subject, and why.
+
+pub data Decision<Value: Owned, Condition: Owned> {
+  // How the flag that was asked for got its value.
+  verdict: Verdict<Value, Condition>,
+}
+
+pub fn Decision.value(self) -> read Value { @verdict.value }
+
+// The value of one flag, and all that led to it.
+pub data Verdict<Value: Owned, Condition: Owned> {
+  flag: Text,
+  value: Value,
+  reason: Reason,
+  // The rules that were tried, in order. If one matched, it's the last.
+  attempts: List<Attempt<Condition>>,
+}
+
+// Unless a rule matched, the value is the flag's default.
+pub type Reason = rule(Text) | no_rule_matched
+
+// What happened when one rule was tried.
+pub data Attempt<Condition: Owned> { rule: Text, outcome: Outcome<Condition> }
+
+// That a rule matched, or else the first thing that kept the subject out of it.
+pub type Outcome<Condition: Owned> = matched | failed_condition(Condition)
