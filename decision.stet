@@ -1,4 +1,5 @@
 // What was decided for a subject, and why.
+import ./buckets { Bucket, Percent }
 
 pub data Decision<Value: Owned, Condition: Owned> {
   // How the flag that was asked for got its value.
@@ -20,7 +21,19 @@ pub data Verdict<Value: Owned, Condition: Owned> {
 pub type Reason = rule(Text) | no_rule_matched
 
 // What happened when one rule was tried.
-pub data Attempt<Condition: Owned> { rule: Text, outcome: Outcome<Condition> }
+pub data Attempt<Condition: Owned> {
+  rule: Text,
+  outcome: Outcome<Condition>,
+  // This is none if the rule has no rollout, or the subject didn't get as far as it.
+  rollout: RolloutBucket? = none,
+}
 
 // That a rule matched, or else the first thing that kept the subject out of it.
-pub type Outcome<Condition: Owned> = matched | failed_condition(Condition)
+pub type Outcome<Condition: Owned> =
+  | matched
+  | failed_condition(Condition)
+  | no_key
+  | outside_rollout
+
+// The subject's bucket, and how wide the rollout was. One of 25% has buckets 0 to 2499.
+pub data RolloutBucket { bucket: Bucket, percent: Percent }

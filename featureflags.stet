@@ -6,20 +6,26 @@
 
 pub module
 
+import ./buckets
 import ./decision
 import ./errors
 import ./flag as flags
 
 pub type Flag<Value: Owned, Condition: Owned> = flags.Flag<Value, Condition>
 pub type Rule<Value: Owned, Condition: Owned> = flags.Rule<Value, Condition>
+pub type Rollout = flags.Rollout
+pub type Percent = buckets.Percent
 
 pub type Decision<Value: Owned, Condition: Owned> = decision.Decision<Value, Condition>
 pub type Verdict<Value: Owned, Condition: Owned> = decision.Verdict<Value, Condition>
 pub type Reason = decision.Reason
 pub type Attempt<Condition: Owned> = decision.Attempt<Condition>
 pub type Outcome<Condition: Owned> = decision.Outcome<Condition>
+pub type RolloutBucket = decision.RolloutBucket
+pub type Bucket = buckets.Bucket
 
 pub type ConfigError = errors.ConfigError
+pub type RolloutError = errors.RolloutError
 pub type UnknownFlag = errors.UnknownFlag
 
 // Flags that have been checked, and are ready to be decided.
@@ -46,13 +52,28 @@ fn check_rules<Value: Owned, Condition: Owned>(flag: Flag<Value, Condition>) fai
   }
 }
 
-// Decides a flag for the subject that `context` describes. `holds` tests one of your conditions.
+// Decides a flag for the subject that `context` describes.
+// - `holds` tests one of your conditions.
+// - `key_of` gives the subject's stable key, such as an account's id, or none if it has none.
+// - `hash` has to give the same answers on every machine and in every run, as `xxh.xxh64` does.
 pub fn Config.decide<Value: Owned + Copy, Condition: Owned + Copy, Context>(
   self,
   flag: Str,
   context: Context,
   holds: pure fn(Condition, Context) -> Bool,
+  key_of: pure fn(Context) -> Text?,
+  hash: pure fn([u8]) -> u64,
 ) -> Decision<Value, Condition> fails UnknownFlag {
   found = @flags.get(flag) else fail UnknownFlag { flag }
-  Decision { verdict: found.decide(condition => holds(condition, context)) }
+  Decision { verdict: found.decide(key_of(context), condition => holds(condition, context), hash) }
+}
+
+// Widens a rule's rollout to `percent` in all. Everyone who was in it stays in it. It refuses to
+// narrow one, so to roll back, build a configuration with the lower percentage.
+pub fn Config.widen(edit self, flag: Str, rule: Str, percent: Percent) fails RolloutError {
+  edit found = @flags.get(flag) else fail :unknown_flag(flag)
+  at = found.rules.find_where(each => each.name == rule) else fail :unknown_rule(flag, rule)
+  edit rollout = found.rules[at].rollout else fail :no_rollout(flag, rule)
+  if percent < rollout.percent { fail :would_narrow(rollout.percent, percent) }
+  rollout.percent = percent
 }

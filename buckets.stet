@@ -1,0 +1,17 @@
+// How subjects are spread over buckets, and how many buckets a percentage stands for.
+
+pub const bucket_count = 10_000
+
+pub type Bucket = Int where 0 <= it < bucket_count
+pub type BucketCount = Int where 0 <= it <= bucket_count
+
+// Each hundredth of a percent is one bucket, so nothing is rounded.
+pub type Percent = Decimal(2) where 0 <= it <= 100
+
+internal fn buckets_in(percent: Percent) -> BucketCount { percent.units }
+
+// Changing what's hashed would move every subject of every user to another bucket. The salt's size
+// is there so that salt "a:b" with key "c" differs from salt "a" with key "b:c".
+internal fn bucket_of(salt: Str, key: Str, hash: pure fn([u8]) -> u64) -> Bucket {
+  Int(hash("rollout:{salt.size}:{salt}:{key}") % bucket_count)
+}
