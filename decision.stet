@@ -4,6 +4,9 @@ import ./buckets { Bucket, Percent }
 pub data Decision<Value: Owned, Condition: Owned> {
   // How the flag that was asked for got its value.
   verdict: Verdict<Value, Condition>,
+  // The same for each flag that it depends on, directly or not. Each is here once, after its own
+  // prerequisites.
+  upstream: Map<Text, Verdict<Value, Condition>>,
 }
 
 pub fn Decision.value(self) -> read Value { @verdict.value }
@@ -13,12 +16,19 @@ pub data Verdict<Value: Owned, Condition: Owned> {
   flag: Text,
   value: Value,
   reason: Reason,
+  // All of the flag's prerequisites, met or not.
+  prerequisites: List<PrerequisiteCheck<Value>>,
   // The rules that were tried, in order. If one matched, it's the last.
   attempts: List<Attempt<Condition>>,
 }
 
-// Unless a rule matched, the value is the flag's default.
-pub type Reason = rule(Text) | no_rule_matched
+// Unless a rule matched, the value is the flag's default. Of several unmet prerequisites, this
+// names the first.
+pub type Reason = rule(Text) | unmet_prerequisite(Text) | no_rule_matched
+
+pub data PrerequisiteCheck<Value: Owned> { flag: Text, wanted: Value, actual: Value }
+
+pub fn PrerequisiteCheck.is_met<Value: Owned + Equal>(self) -> Bool { @actual == @wanted }
 
 // What happened when one rule was tried.
 pub data Attempt<Condition: Owned> {

@@ -2,13 +2,24 @@
 import ./buckets { Percent }
 
 // Why a configuration can't be built.
-pub type ConfigError = duplicate_flag(Text) | duplicate_rule(flag: Text, rule: Text)
+pub type ConfigError =
+  | duplicate_flag(Text)
+  | duplicate_rule(flag: Text, rule: Text)
+  | missing_prerequisite(flag: Text, prerequisite: Text)
+  // Each of these flags needs the next, and the last needs the first.
+  | circular_prerequisites(List<Text>)
 
 pub ConfigError is Shown {
   fn text(self) -> Text {
     match self {
       :duplicate_flag(flag) => "two flags are named {flag}"
       :duplicate_rule(flag, rule) => "flag {flag} has two rules named {rule}"
+      :missing_prerequisite(flag, prerequisite) => {
+        "flag {flag} needs {prerequisite}, but there's no such flag"
+      }
+      :circular_prerequisites(flags) => {
+        "prerequisites form a circle: {(flags + flags.first_items(1)).join(" needs ")}"
+      }
     }
   }
 }

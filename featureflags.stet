@@ -10,15 +10,18 @@ import ./buckets
 import ./decision
 import ./errors
 import ./flag as flags
+import ./prerequisites { in_dependency_order, upstream_of }
 
 pub type Flag<Value: Owned, Condition: Owned> = flags.Flag<Value, Condition>
 pub type Rule<Value: Owned, Condition: Owned> = flags.Rule<Value, Condition>
+pub type Prerequisite<Value: Owned> = flags.Prerequisite<Value>
 pub type Rollout = flags.Rollout
 pub type Percent = buckets.Percent
 
 pub type Decision<Value: Owned, Condition: Owned> = decision.Decision<Value, Condition>
 pub type Verdict<Value: Owned, Condition: Owned> = decision.Verdict<Value, Condition>
 pub type Reason = decision.Reason
+pub type PrerequisiteCheck<Value: Owned> = decision.PrerequisiteCheck<Value>
 pub type Attempt<Condition: Owned> = decision.Attempt<Condition>
 pub type Outcome<Condition: Owned> = decision.Outcome<Condition>
 pub type RolloutBucket = decision.RolloutBucket
@@ -29,7 +32,10 @@ pub type RolloutError = errors.RolloutError
 pub type UnknownFlag = errors.UnknownFlag
 
 // Flags that have been checked, and are ready to be decided.
-pub type Config<Value: Owned, Condition: Owned> { flags: Map<Text, Flag<Value, Condition>> }
+pub type Config<Value: Owned, Condition: Owned> {
+  // Each flag comes after its prerequisites.
+  flags: Map<Text, Flag<Value, Condition>>,
+}
 
 pub fn Config.build<Value: Owned + Copy, Condition: Owned + Copy>(
   flags: [Flag<Value, Condition>],
@@ -41,7 +47,7 @@ pub fn Config.build<Value: Owned + Copy, Condition: Owned + Copy>(
     by_name[flag.name] = flag
   }
 
-  Config { flags: by_name }
+  Config { flags: in_dependency_order(by_name) }
 }
 
 // A decision names its rule, so two rules with one name would make it ambiguous.
@@ -56,7 +62,7 @@ fn check_rules<Value: Owned, Condition: Owned>(flag: Flag<Value, Condition>) fai
 // - `holds` tests one of your conditions.
 // - `key_of` gives the subject's stable key, such as an account's id, or none if it has none.
 // - `hash` has to give the same answers on every machine and in every run, as `xxh.xxh64` does.
-pub fn Config.decide<Value: Owned + Copy, Condition: Owned + Copy, Context>(
+pub fn Config.decide<Value: Owned + Copy + Equal, Condition: Owned + Copy, Context>(
   self,
   flag: Str,
   context: Context,
@@ -65,7 +71,17 @@ pub fn Config.decide<Value: Owned + Copy, Condition: Owned + Copy, Context>(
   hash: pure fn([u8]) -> u64,
 ) -> Decision<Value, Condition> fails UnknownFlag {
   found = @flags.get(flag) else fail UnknownFlag { flag }
-  Decision { verdict: found.decide(key_of(context), condition => holds(condition, context), hash) }
+  key = key_of(context)
+
+  var upstream = Map<Text, Verdict<Value, Condition>>()
+  for position in upstream_of(found, @flags) {
+    needed = @flags.value_at(position)
+    upstream[needed.name] =
+      needed.decide(upstream, key, condition => holds(condition, context), hash)
+  }
+
+  verdict = found.decide(upstream, key, condition => holds(condition, context), hash)
+  Decision { verdict, upstream }
 }
 
 // Widens a rule's rollout to `percent` in all. Everyone who was in it stays in it. It refuses to

@@ -1,13 +1,18 @@
 // A flag as its user writes it, and how one flag is decided.
 import ./buckets { Percent, bucket_of, buckets_in }
-import ./decision { Attempt, RolloutBucket, Verdict }
+import ./decision { Attempt, PrerequisiteCheck, RolloutBucket, Verdict }
 
 pub data Flag<Value: Owned, Condition: Owned> {
   name: Text,
   default: Value,
+  // Unless all of these are met, the flag has its default and no rule is tried.
+  prerequisites: List<Prerequisite<Value>> = [],
   // These are tried in order, and the first that matches gives the value.
   rules: List<Rule<Value, Condition>> = [],
 }
+
+// This is met if the other flag has this value for the same subject, for whatever reason.
+pub data Prerequisite<Value: Owned> { flag: Text, value: Value }
 
 // A rule matches a subject that meets all of its conditions, and is in its rollout if it has one.
 pub data Rule<Value: Owned, Condition: Owned> {
@@ -21,23 +26,43 @@ pub data Rule<Value: Owned, Condition: Owned> {
 // the same subjects, and those with different salts are independent.
 pub data Rollout { percent: Percent, salt: Text }
 
-internal fn Flag.decide<Value: Owned + Copy, Condition: Owned + Copy>(
+// `upstream` has to hold a verdict for each of the flag's prerequisites.
+internal fn Flag.decide<Value: Owned + Copy + Equal, Condition: Owned + Copy>(
   self,
+  upstream: Map<Text, Verdict<Value, Condition>>,
   key: Str?,
   holds: pure fn(Condition) -> Bool,
   hash: pure fn([u8]) -> u64,
 ) -> Verdict<Value, Condition> {
-  var attempts = List<Attempt<Condition>>()
+  prerequisites = @prerequisites.map(each => {
+    PrerequisiteCheck { flag: each.flag, wanted: each.value, actual: upstream[each.flag].value }
+  })
+
+  var verdict = Verdict<Value, Condition> {
+    flag: @name,
+    value: @default,
+    reason: :no_rule_matched,
+    prerequisites,
+    attempts: [],
+  }
+
+  if verdict.prerequisites.find_where(check => not check.is_met()) is some(at) {
+    verdict.reason = :unmet_prerequisite(@prerequisites[at].flag)
+    return verdict
+  }
+
   for rule in @rules {
     attempt = rule.attempt(key, holds, hash)
     is_match = attempt.outcome is :matched
-    attempts.push(attempt)
+    verdict.attempts.push(attempt)
     if is_match {
-      return Verdict { flag: @name, value: rule.value, reason: :rule(rule.name), attempts }
+      verdict.value = rule.value
+      verdict.reason = :rule(rule.name)
+      break
     }
   }
 
-  Verdict { flag: @name, value: @default, reason: :no_rule_matched, attempts }
+  verdict
 }
 
 internal fn Rule.attempt<Value: Owned, Condition: Owned + Copy>(
