@@ -9,6 +9,7 @@ pub type BucketCount = Int where 0 <= it <= bucket_count
 pub type Percent = Decimal(2) where 0 <= it <= 100
 
 internal fn buckets_in(percent: Percent) -> BucketCount { percent.units }
+internal fn percent_of(count: BucketCount) -> Percent { Percent.units(count) }
 
 // Changing what's hashed would move every subject of every user to another bucket. The salt's size
 // is there so that salt "a:b" with key "c" differs from salt "a" with key "b:c".

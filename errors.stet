@@ -48,3 +48,24 @@ pub RolloutError is Shown {
     }
   }
 }
+
+// Why an experiment wasn't added, grown or removed.
+pub type LayerError =
+  | duplicate_experiment(Text)
+  | unknown_experiment(Text)
+  | would_shrink(current: Percent, requested: Percent)
+  // `needed` is on top of what the experiment already holds.
+  | not_enough_room(needed: Percent, free: Percent)
+
+pub LayerError is Shown {
+  fn text(self) -> Text {
+    match self {
+      :duplicate_experiment(name) => "the layer already has an experiment named {name}"
+      :unknown_experiment(name) => "the layer has no experiment named {name}"
+      :would_shrink(current, requested) =>
+        "going from {current}% to {requested}% would drop subjects"
+      :not_enough_room(needed, free) =>
+        "that needs {needed}% more of the layer, but only {free}% is free"
+    }
+  }
+}

@@ -10,12 +10,14 @@ import ./buckets
 import ./decision
 import ./errors
 import ./flag as flags
+import ./layer as layers
 import ./prerequisites { in_dependency_order, upstream_of }
 
 pub type Flag<Value: Owned, Condition: Owned> = flags.Flag<Value, Condition>
 pub type Rule<Value: Owned, Condition: Owned> = flags.Rule<Value, Condition>
 pub type Prerequisite<Value: Owned> = flags.Prerequisite<Value>
 pub type Rollout = flags.Rollout
+pub type Layer = layers.Layer
 pub type Percent = buckets.Percent
 
 pub type Decision<Value: Owned, Condition: Owned> = decision.Decision<Value, Condition>
@@ -28,6 +30,7 @@ pub type RolloutBucket = decision.RolloutBucket
 pub type Bucket = buckets.Bucket
 
 pub type ConfigError = errors.ConfigError
+pub type LayerError = errors.LayerError
 pub type RolloutError = errors.RolloutError
 pub type UnknownFlag = errors.UnknownFlag
 
