@@ -11,8 +11,11 @@ pub type Percent = Decimal(2) where 0 <= it <= 100
 internal fn buckets_in(percent: Percent) -> BucketCount { percent.units }
 internal fn percent_of(count: BucketCount) -> Percent { Percent.units(count) }
 
+// This is hashed too, so that a rollout and a layer are independent even if they have one salt.
+internal type Purpose = rollout | layer
+
 // Changing what's hashed would move every subject of every user to another bucket. The salt's size
 // is there so that salt "a:b" with key "c" differs from salt "a" with key "b:c".
-internal fn bucket_of(salt: Str, key: Str, hash: pure fn([u8]) -> u64) -> Bucket {
-  Int(hash("rollout:{salt.size}:{salt}:{key}") % bucket_count)
+internal fn bucket_of(purpose: Purpose, salt: Str, key: Str, hash: pure fn([u8]) -> u64) -> Bucket {
+  Int(hash("{purpose.name}:{salt.size}:{salt}:{key}") % bucket_count)
 }

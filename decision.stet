@@ -34,7 +34,8 @@ pub fn PrerequisiteCheck.is_met<Value: Owned + Equal>(self) -> Bool { @actual ==
 pub data Attempt<Condition: Owned> {
   rule: Text,
   outcome: Outcome<Condition>,
-  // This is none if the rule has no rollout, or the subject didn't get as far as it.
+  // Each of these is none if the rule has no such part, or the subject didn't get as far as it.
+  layer: LayerBucket? = none,
   rollout: RolloutBucket? = none,
 }
 
@@ -43,7 +44,11 @@ pub type Outcome<Condition: Owned> =
   | matched
   | failed_condition(Condition)
   | no_key
+  | outside_experiment(Text)
   | outside_rollout
+
+// The subject's bucket in a layer, and the experiment that held it, if any did.
+pub data LayerBucket { layer: Text, bucket: Bucket, owner: Text? }
 
 // The subject's bucket, and how wide the rollout was. One of 25% has buckets 0 to 2499.
 pub data RolloutBucket { bucket: Bucket, percent: Percent }

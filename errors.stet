@@ -4,7 +4,9 @@ import ./buckets { Percent }
 // Why a configuration can't be built.
 pub type ConfigError =
   | duplicate_flag(Text)
+  | duplicate_layer(Text)
   | duplicate_rule(flag: Text, rule: Text)
+  | missing_experiment(flag: Text, layer: Text, experiment: Text)
   | missing_prerequisite(flag: Text, prerequisite: Text)
   // Each of these flags needs the next, and the last needs the first.
   | circular_prerequisites(List<Text>)
@@ -13,7 +15,11 @@ pub ConfigError is Shown {
   fn text(self) -> Text {
     match self {
       :duplicate_flag(flag) => "two flags are named {flag}"
+      :duplicate_layer(layer) => "two layers are named {layer}"
       :duplicate_rule(flag, rule) => "flag {flag} has two rules named {rule}"
+      :missing_experiment(flag, layer, experiment) => {
+        "flag {flag} uses experiment {experiment} of layer {layer}, but there's no such experiment"
+      }
       :missing_prerequisite(flag, prerequisite) => {
         "flag {flag} needs {prerequisite}, but there's no such flag"
       }
@@ -51,6 +57,7 @@ pub RolloutError is Shown {
 
 // Why an experiment wasn't added, grown or removed.
 pub type LayerError =
+  | unknown_layer(Text)
   | duplicate_experiment(Text)
   | unknown_experiment(Text)
   | would_shrink(current: Percent, requested: Percent)
@@ -60,6 +67,7 @@ pub type LayerError =
 pub LayerError is Shown {
   fn text(self) -> Text {
     match self {
+      :unknown_layer(name) => "there's no layer named {name}"
       :duplicate_experiment(name) => "the layer already has an experiment named {name}"
       :unknown_experiment(name) => "the layer has no experiment named {name}"
       :would_shrink(current, requested) =>

@@ -17,6 +17,7 @@ pub type Flag<Value: Owned, Condition: Owned> = flags.Flag<Value, Condition>
 pub type Rule<Value: Owned, Condition: Owned> = flags.Rule<Value, Condition>
 pub type Prerequisite<Value: Owned> = flags.Prerequisite<Value>
 pub type Rollout = flags.Rollout
+pub type Experiment = flags.Experiment
 pub type Layer = layers.Layer
 pub type Percent = buckets.Percent
 
@@ -26,6 +27,7 @@ pub type Reason = decision.Reason
 pub type PrerequisiteCheck<Value: Owned> = decision.PrerequisiteCheck<Value>
 pub type Attempt<Condition: Owned> = decision.Attempt<Condition>
 pub type Outcome<Condition: Owned> = decision.Outcome<Condition>
+pub type LayerBucket = decision.LayerBucket
 pub type RolloutBucket = decision.RolloutBucket
 pub type Bucket = buckets.Bucket
 
@@ -34,30 +36,48 @@ pub type LayerError = errors.LayerError
 pub type RolloutError = errors.RolloutError
 pub type UnknownFlag = errors.UnknownFlag
 
-// Flags that have been checked, and are ready to be decided.
+// Flags and layers that have been checked, and are ready to be decided.
 pub type Config<Value: Owned, Condition: Owned> {
   // Each flag comes after its prerequisites.
-  flags: Map<Text, Flag<Value, Condition>>,
+  pub readonly flags: Map<Text, Flag<Value, Condition>>,
+  pub readonly layers: Map<Text, Layer>,
 }
 
+// Checks flags, which may be in any order, and the layers that their experiments are in.
 pub fn Config.build<Value: Owned + Copy, Condition: Owned + Copy>(
   flags: [Flag<Value, Condition>],
+  layers: [Layer] = [],
 ) -> Config<Value, Condition> fails ConfigError {
-  var by_name = Map<Text, Flag<Value, Condition>>()
-  for flag in flags {
-    if by_name.has(flag.name) { fail :duplicate_flag(flag.name) }
-    check_rules(flag)
-    by_name[flag.name] = flag
+  var layers_by_name = Map<Text, Layer>()
+  for layer in layers {
+    if layers_by_name.has(layer.name) { fail :duplicate_layer(layer.name) }
+    layers_by_name[layer.name] = layer
   }
 
-  Config { flags: in_dependency_order(by_name) }
+  var flags_by_name = Map<Text, Flag<Value, Condition>>()
+  for flag in flags {
+    if flags_by_name.has(flag.name) { fail :duplicate_flag(flag.name) }
+    check_rules(flag, layers_by_name)
+    flags_by_name[flag.name] = flag
+  }
+
+  Config { flags: in_dependency_order(flags_by_name), layers: layers_by_name }
 }
 
-// A decision names its rule, so two rules with one name would make it ambiguous.
-fn check_rules<Value: Owned, Condition: Owned>(flag: Flag<Value, Condition>) fails ConfigError {
+fn check_rules<Value: Owned, Condition: Owned>(
+  flag: Flag<Value, Condition>,
+  layers: Map<Text, Layer>,
+) fails ConfigError {
   var names = Set<Text>()
   for rule in flag.rules {
+    // A decision names its rule, so two rules with one name would make it ambiguous.
     if not names.add(rule.name) { fail :duplicate_rule(flag.name, rule.name) }
+
+    experiment = rule.experiment else continue
+    exists = layers.get(experiment.layer) is some(layer) and layer.experiments.has(experiment.name)
+    if not exists {
+      fail :missing_experiment(flag.name, experiment.layer, experiment.name)
+    }
   }
 }
 
@@ -80,10 +100,10 @@ pub fn Config.decide<Value: Owned + Copy + Equal, Condition: Owned + Copy, Conte
   for position in upstream_of(found, @flags) {
     needed = @flags.value_at(position)
     upstream[needed.name] =
-      needed.decide(upstream, key, condition => holds(condition, context), hash)
+      needed.decide(upstream, @layers, key, condition => holds(condition, context), hash)
   }
 
-  verdict = found.decide(upstream, key, condition => holds(condition, context), hash)
+  verdict = found.decide(upstream, @layers, key, condition => holds(condition, context), hash)
   Decision { verdict, upstream }
 }
 
@@ -95,4 +115,10 @@ pub fn Config.widen(edit self, flag: Str, rule: Str, percent: Percent) fails Rol
   edit rollout = found.rules[at].rollout else fail :no_rollout(flag, rule)
   if percent < rollout.percent { fail :would_narrow(rollout.percent, percent) }
   rollout.percent = percent
+}
+
+// Grows an experiment to `percent` of its layer in all, as `Layer.grow` does.
+pub fn Config.grow(edit self, layer: Str, experiment: Str, percent: Percent) fails LayerError {
+  edit found = @layers.get(layer) else fail :unknown_layer(layer)
+  found.grow(experiment, percent)
 }

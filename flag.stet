@@ -1,6 +1,7 @@
 // A flag as its user writes it, and how one flag is decided.
 import ./buckets { Percent, bucket_of, buckets_in }
-import ./decision { Attempt, PrerequisiteCheck, RolloutBucket, Verdict }
+import ./decision { Attempt, LayerBucket, PrerequisiteCheck, RolloutBucket, Verdict }
+import ./layer { Layer }
 
 pub data Flag<Value: Owned, Condition: Owned> {
   name: Text,
@@ -14,22 +15,29 @@ pub data Flag<Value: Owned, Condition: Owned> {
 // This is met if the other flag has this value for the same subject, for whatever reason.
 pub data Prerequisite<Value: Owned> { flag: Text, value: Value }
 
-// A rule matches a subject that meets all of its conditions, and is in its rollout if it has one.
+// A rule matches a subject that meets all of its conditions, is in its experiment if it has one,
+// and is in its rollout if it has one.
 pub data Rule<Value: Owned, Condition: Owned> {
   name: Text,
   value: Value,
   when: List<Condition> = [],
+  experiment: Experiment? = none,
   rollout: Rollout? = none,
 }
+
+// Names an experiment that has been added to a layer. Any number of rules may name the same one.
+pub data Experiment { layer: Text, name: Text }
 
 // A share of all subjects. The salt decides who comes first, so rollouts with the same salt reach
 // the same subjects, and those with different salts are independent.
 pub data Rollout { percent: Percent, salt: Text }
 
-// `upstream` has to hold a verdict for each of the flag's prerequisites.
+// `upstream` has to hold a verdict for each of the flag's prerequisites, and `layers` each layer
+// that its rules name.
 internal fn Flag.decide<Value: Owned + Copy + Equal, Condition: Owned + Copy>(
   self,
   upstream: Map<Text, Verdict<Value, Condition>>,
+  layers: Map<Text, Layer>,
   key: Str?,
   holds: pure fn(Condition) -> Bool,
   hash: pure fn([u8]) -> u64,
@@ -52,7 +60,7 @@ internal fn Flag.decide<Value: Owned + Copy + Equal, Condition: Owned + Copy>(
   }
 
   for rule in @rules {
-    attempt = rule.attempt(key, holds, hash)
+    attempt = rule.attempt(layers, key, holds, hash)
     is_match = attempt.outcome is :matched
     verdict.attempts.push(attempt)
     if is_match {
@@ -67,6 +75,7 @@ internal fn Flag.decide<Value: Owned + Copy + Equal, Condition: Owned + Copy>(
 
 internal fn Rule.attempt<Value: Owned, Condition: Owned + Copy>(
   self,
+  layers: Map<Text, Layer>,
   key: Str?,
   holds: pure fn(Condition) -> Bool,
   hash: pure fn([u8]) -> u64,
@@ -76,9 +85,21 @@ internal fn Rule.attempt<Value: Owned, Condition: Owned + Copy>(
   }
 
   var attempt = Attempt<Condition> { rule: @name, outcome: :matched }
+  if @experiment is none and @rollout is none { return attempt }
+  known_key = key else return Attempt { rule: @name, outcome: :no_key }
+
+  if @experiment is some(experiment) {
+    layer = layers[experiment.layer]
+    bucket = bucket_of(:layer, layer.salt, known_key, hash)
+    attempt.layer = LayerBucket { layer: layer.name, bucket, owner: layer.owner(bucket) }
+    if layer.owner(bucket) != experiment.name {
+      attempt.outcome = :outside_experiment(experiment.name)
+      return attempt
+    }
+  }
+
   if @rollout is some(rollout) {
-    known_key = key else return Attempt { rule: @name, outcome: :no_key }
-    bucket = bucket_of(rollout.salt, known_key, hash)
+    bucket = bucket_of(:rollout, rollout.salt, known_key, hash)
     attempt.rollout = RolloutBucket { bucket, percent: rollout.percent }
 
     // A rollout is always the lowest buckets, so a wider one contains a narrower one.
