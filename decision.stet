@@ -1,5 +1,7 @@
 // What was decided for a subject, and why.
-import ./buckets { Bucket, Percent }
+part wording
+
+import ./buckets { Bucket, Percent, buckets_in }
 
 pub data Decision<Value: Owned, Condition: Owned> {
   // How the flag that was asked for got its value.

@@ -1,0 +1,62 @@
+import featureflags { Experiment, Layer, Prerequisite, Rollout, Rule }
+import ./shop { ShopConfig, ShopFlag, Shopper, decide, decide_with_hash }
+
+fn shop_config() -> ShopConfig {
+  var layer = Layer.new("pages", "pepper")
+  layer.add("short-cart", 20)
+  layer.add("search", 30)
+
+  cart = ShopFlag {
+    name: "cart",
+    default: :classic,
+    rules: [
+      Rule { name: "French", when: [:country("FR")], value: :express },
+      Rule {
+        name: "trial",
+        experiment: Experiment { layer: "pages", name: "short-cart" },
+        rollout: Rollout { percent: 12.5, salt: "arms" },
+        value: :one_page,
+      },
+    ],
+  }
+
+  checkout = ShopFlag {
+    name: "checkout",
+    default: :classic,
+    prerequisites: [Prerequisite { flag: "cart", value: :one_page }],
+    rules: [Rule { name: "everyone", value: :express }],
+  }
+
+  ShopConfig.build([checkout, cart], [layer])
+}
+
+test "a match is explained down to its buckets" {
+  expect "{decide_with_hash(shop_config(), "checkout", 7)}" == """
+    checkout is express by rule "everyone"
+      prerequisite cart: met, as it's one_page
+      rule "everyone": matched
+    cart is one_page by rule "trial"
+      rule "French": condition country("FR") doesn't hold
+      rule "trial": matched; bucket 7 of layer pages belongs to short-cart; rollout bucket 7, where 12.50% takes those below 1250
+    """
+}
+
+test "a default is explained down to its cause" {
+  expect "{decide_with_hash(shop_config(), "checkout", 2000)}" == """
+    checkout is classic by default, as prerequisite cart isn't met
+      prerequisite cart: not met, as it's classic and not one_page
+    cart is classic by default, as no rule matched
+      rule "French": condition country("FR") doesn't hold
+      rule "trial": outside experiment short-cart; bucket 2000 of layer pages belongs to search
+    """
+}
+
+test "each other way to miss a rule has its words" {
+  expect "{decide_with_hash(shop_config(), "cart", 9000)}".ends_with(
+    "bucket 9000 of layer pages is free"
+  )
+  expect "{decide_with_hash(shop_config(), "cart", 1250)}".contains(
+    "outside the rollout; bucket 1250"
+  )
+  expect "{decide(shop_config(), "cart", Shopper { id: none })}".ends_with("the subject has no key")
+}

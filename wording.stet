@@ -1,0 +1,51 @@
+// Puts a decision into words.
+part of decision
+
+// A paragraph for the flag that was asked for, and then one for each flag that it depends on.
+pub Decision<Value: Owned + Equal + Shown, Condition: Owned + Shown> is Shown {
+  fn text(self) -> Text {
+    var lines = @verdict.lines()
+    for position in reverse 0..@upstream.size { lines.append(@upstream.value_at(position).lines()) }
+    lines.join("\n")
+  }
+}
+
+fn Verdict.lines<Value: Owned + Equal + Shown, Condition: Owned + Shown>(self) -> List<Text> {
+  why = match @reason {
+    :rule(rule) => "by rule \"{rule}\""
+    :unmet_prerequisite(flag) => "by default, as prerequisite {flag} isn't met"
+    :no_rule_matched => "by default, as no rule matched"
+  }
+
+  var lines: List<Text> = ["{@flag} is {@value} {why}"]
+  for check in @prerequisites { lines.push("  prerequisite {check.flag}: {check.words()}") }
+  for attempt in @attempts { lines.push("  rule \"{attempt.rule}\": {attempt.words()}") }
+  lines
+}
+
+fn PrerequisiteCheck.words<Value: Owned + Equal + Shown>(self) -> Text {
+  if @is_met() { "met, as it's {@actual}" } else { "not met, as it's {@actual} and not {@wanted}" }
+}
+
+fn Attempt.words<Condition: Owned + Shown>(self) -> Text {
+  var words = match @outcome {
+    :matched => "matched"
+    :failed_condition(condition) => "condition {condition} doesn't hold"
+    :no_key => "the subject has no key"
+    :outside_experiment(name) => "outside experiment {name}"
+    :outside_rollout => "outside the rollout"
+  }
+
+  if @layer is some(place) {
+    owner = if place.owner is some(name) { "belongs to {name}" } else { "is free" }
+    words.add("; bucket {place.bucket} of layer {place.layer} {owner}")
+  }
+
+  if @rollout is some(place) {
+    words.add(
+      "; rollout bucket {place.bucket}, where {place.percent}% takes those below {buckets_in(place.percent)}"
+    )
+  }
+
+  words
+}
