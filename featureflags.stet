@@ -6,6 +6,7 @@
 
 pub module
 
+import json { Json }
 import ./buckets
 import ./decision
 import ./errors
@@ -121,4 +122,27 @@ pub fn Config.widen(edit self, flag: Str, rule: Str, percent: Percent) fails Rol
 pub fn Config.grow(edit self, layer: Str, experiment: Str, percent: Percent) fails LayerError {
   edit found = @layers.get(layer) else fail :unknown_layer(layer)
   found.grow(experiment, percent)
+}
+
+data SavedConfig<Value: Owned, Condition: Owned> {
+  flags: List<Flag<Value, Condition>>,
+  layers: List<Layer> = [],
+}
+
+SavedConfig<Value: Owned + Json, Condition: Owned + Json> is Json
+
+// Writes the flags and layers, with the buckets that each experiment holds. Save this after an
+// experiment grows, since a layer that's made again from percentages may give out other buckets.
+pub fn Config.to_json<Value: Owned + Copy + Json, Condition: Owned + Copy + Json>(self) -> Text
+    fails TooDeep {
+  json.pretty(json.encode_deep(SavedConfig { flags: @flags.values(), layers: @layers.values() }))
+}
+
+// Reads a configuration, and checks it as `build` does. An unknown field is refused, since a rule
+// whose "rollout" was misspelled would otherwise reach everyone.
+pub fn Config.from_json<Value: Owned + Copy + Json, Condition: Owned + Copy + Json>(
+  text: Str,
+) -> Config<Value, Condition> fails ConfigError | json.Error {
+  saved = json.decode_strict<SavedConfig<Value, Condition>>(text)
+  Config<Value, Condition>.build(saved.flags, saved.layers)
 }

@@ -1,4 +1,6 @@
 // A layer's buckets, and the experiments that hold them.
+part saved_layer
+
 import ./buckets { Bucket, BucketCount, Percent, bucket_count, buckets_in, percent_of }
 import ./errors { LayerError }
 

@@ -1,9 +1,13 @@
 // The shop that the tests decide flags for.
 import featureflags { Config, Decision, Flag, Rule }
+import json { Json }
 import xxh
 
 pub type Design = classic | one_page | express
 pub type Condition = staff | country(Text)
+pub Design is Json
+pub Condition is Json
+
 pub data Shopper { id: Int? = 1, is_staff: Bool = false, country: Text = "NZ" }
 
 pub type ShopFlag = Flag<Design, Condition>

@@ -1,0 +1,121 @@
+import featureflags { Config, Experiment, Flag, Layer, Percent, Prerequisite, Rollout, Rule }
+import json { Json }
+import ./shop { ShopConfig, ShopFlag }
+
+const saved = without_spaces(`
+  {
+    "flags": [
+      {"name": "cart", "default": "classic", "prerequisites": [], "rules": []},
+      {
+        "name": "checkout",
+        "default": "classic",
+        "prerequisites": [{"flag": "cart", "value": "classic"}],
+        "rules": [
+          {
+            "name": "trial",
+            "value": "express",
+            "when": ["staff", {"country": "NZ"}],
+            "experiment": {"layer": "pages", "name": "a"},
+            "rollout": {"percent": 12.50, "salt": "arms"}
+          }
+        ]
+      }
+    ],
+    "layers": [
+      {
+        "name": "pages",
+        "salt": "pepper",
+        "experiments": {
+          "a": [{"first": 0, "last": 999}, {"first": 4000, "last": 4499}],
+          "b": [{"first": 1000, "last": 3999}],
+          "c": []
+        }
+      }
+    ]
+  }
+  `)
+
+fn without_spaces(text: Str) -> Text { text.words().list().join("") }
+
+fn grown_config() -> ShopConfig {
+  var layer = Layer.new("pages", "pepper")
+  layer.add("a", 10)
+  layer.add("b", 30)
+  layer.add("c", 0)
+  layer.grow("a", 15)
+
+  checkout = ShopFlag {
+    name: "checkout",
+    default: :classic,
+    prerequisites: [Prerequisite { flag: "cart", value: :classic }],
+    rules: [
+      Rule {
+        name: "trial",
+        value: :express,
+        when: [:staff, :country("NZ")],
+        experiment: Experiment { layer: "pages", name: "a" },
+        rollout: Rollout { percent: 12.5, salt: "arms" },
+      },
+    ],
+  }
+
+  ShopConfig.build([checkout, ShopFlag { name: "cart", default: :classic }], [layer])
+}
+
+test "the saved form keeps the buckets that each experiment grew into" {
+  expect without_spaces(grown_config().to_json()) == saved
+  expect ShopConfig.from_json(saved) == grown_config()
+}
+
+test "a damaged file is refused" {
+  (good, bad) = each(
+    (`"first":4000`, `"first":3999`),  // Two experiments share a bucket.
+    (`"last":4499`, `"last":10000`),
+    (`"last":4499`, `"last":3`),
+    (`"c":[]`, `"a":[]`),
+    (`12.50`, `100.01`),
+    (`12.50`, `0.005`),
+    (`"rollout"`, `"rolout"`),
+  )
+
+  expect saved.contains(good)
+  expect ShopConfig.from_json(saved.replace(good, bad)) fails json.Error { .. }
+}
+
+test "a file is checked as any configuration is" {
+  expect ShopConfig.from_json(
+    saved.replace(`"flag":"cart"`, `"flag":"checkout"`)
+  ) fails :circular_prerequisites(["checkout"])
+}
+
+type Name = a | b | c | d
+
+test "any layer reads back the same" (steps: List<(Name, Percent?)>) {
+  var layer = Layer.new("pages", "pepper")
+  for (name, percent) in steps {
+    // A refused step is as good as any other here.
+    {
+      match percent {
+        some(share) if layer.experiments.has(name.name) => layer.grow(name.name, share)
+        some(share) => layer.add(name.name, share)
+        none => layer.remove(name.name)
+      }
+    } catch _ {}
+  }
+
+  expect ShopConfig.from_json(ShopConfig.build([], [layer]).to_json()).layers["pages"] == layer
+}
+
+type Nested = model(Text) | any_of(List<Nested>)
+Nested is Json
+
+test "conditions that nest are saved too" {
+  rule = Rule<Bool, Nested> {
+    name: "old",
+    value: true,
+    when: [:any_of([:model("x"), :any_of([])])],
+  }
+
+  config = Config<Bool, Nested>.build([Flag { name: "update", default: false, rules: [rule] }])
+  expect Config<Bool, Nested>.from_json(config.to_json()) == config
+}
