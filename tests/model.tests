@@ -1,0 +1,171 @@
+// Compares the package with a plain, recursive reading of the spec, on generated configurations.
+// Names, salts and values are few, so that flags often meet.
+import featureflags {
+  Config, Experiment, Flag, Layer, Percent, Prerequisite, Reason, Rollout, Rule,
+}
+import json { Json }
+import xxh
+
+type Name = a | b | c | d
+type Salt = sea | rock
+type Trial = left | right
+type Trait = tall | young
+Trait is Json
+type Digit = Int where 0 <= it <= 2
+type Quarters = Int where 0 <= it <= 4
+
+data RulePlan { value: Digit, when: Trait?, trial: Trial?, rollout: (Salt, Quarters)? }
+data FlagPlan { default: Digit, needs: List<(Name, Digit)>, rules: List<RulePlan> }
+data Person { key: u8?, is_tall: Bool, is_young: Bool }
+
+type Plans = Map<Name, FlagPlan>
+
+fn holds(condition: Trait, person: Person) -> Bool {
+  match condition {
+    :tall => person.is_tall
+    :young => person.is_young
+  }
+}
+
+fn percent(quarters: Quarters) -> Percent { Percent.units(quarters * 2500) }
+
+// The layer's first 30% is :left, and its next 50% is :right.
+fn build(plans: Plans) -> Config<Int, Trait> {
+  var layer = Layer.new("trials", "sea")
+  layer.add("left", 30)
+  layer.add("right", 50)
+
+  flags = plans.map((name, plan) => Flag<Int, Trait> {
+    name: name.name,
+    default: plan.default,
+    prerequisites: plan.needs.map(((flag, value)) => Prerequisite<Int> { flag: flag.name, value }),
+    rules: List.filled_by(plan.rules.size, at => to_rule("{at}", plan.rules[at])),
+  })
+
+  Config<Int, Trait>.build(flags, [layer])
+}
+
+fn to_rule(name: Str, plan: RulePlan) -> Rule<Int, Trait> {
+  Rule {
+    name,
+    value: plan.value,
+    when: if plan.when is some(condition) { [condition] } else { [] },
+    experiment: plan.trial.map(trial => Experiment { layer: "trials", name: trial.name }),
+    rollout: plan.rollout.map(((salt, size)) => Rollout {
+      percent: percent(size),
+      salt: salt.name,
+    }),
+  }
+}
+
+fn decide(
+  config: Config<Int, Trait>,
+  name: Name,
+  person: Person,
+) -> featureflags.Decision<Int, Trait> {
+  config.decide(
+    name.name,
+    person,
+    holds,
+    each => each.key.map(key => "{key}"),
+    bytes => xxh.xxh64(bytes),
+  )
+}
+
+fn model_bucket(text: Str) -> Int { Int(xxh.xxh64(text) % 10_000) }
+
+fn model_matches(rule: RulePlan, person: Person) -> Bool {
+  if rule.when is some(condition) and not holds(condition, person) { return false }
+  if rule.trial is some(trial) {
+    bucket = model_bucket("layer:3:sea:{person.key else return false}")
+    if not (if trial == :left { bucket < 3000 } else { 3000 <= bucket < 8000 }) { return false }
+  }
+
+  (salt, quarters) = rule.rollout else return true
+  model_bucket("rollout:{salt.name.size}:{salt}:{person.key else return false}") < quarters * 2500
+}
+
+fn model_decide(plans: Plans, name: Name, person: Person) -> (Int, Reason) {
+  plan = plans[name]
+  for (needed, value) in plan.needs {
+    if model_decide(plans, needed, person).0 != value {
+      return (plan.default, :unmet_prerequisite(needed.name))
+    }
+  }
+
+  at = plan.rules.find_where(rule => model_matches(rule, person))
+    else return (plan.default, :no_rule_matched)
+  (plan.rules[at].value, :rule("{at}"))
+}
+
+// Whether `from` needs `to`, by a path of at most `steps` prerequisites.
+fn model_needs(plans: Plans, from: Name, to: Name, steps: Int = 4) -> Bool {
+  plan = plans.get(from) else return false
+  steps > 0 and Name.all.any(next => {
+    plan.needs.any(need => need.0 == next)
+      and (next == to or model_needs(plans, next, to, steps - 1))
+  })
+}
+
+test "a configuration is built unless a prerequisite is missing or circular" (plans: Plans) {
+  is_sound = plans.all((name, plan) => {
+    plan.needs.all(need => plans.has(need.0)) and not model_needs(plans, name, name)
+  })
+
+  _ = build(plans) catch _ {
+    expect not is_sound
+    return
+  }
+
+  expect is_sound
+}
+
+// Most generated plans have a circle, so this drops the prerequisites that could form one.
+fn without_circles(plans: [FlagPlan; 4]) -> Plans {
+  Map.of(Name.all, name => {
+    plan = plans[Int(name)]
+    (name, FlagPlan { ..plan, needs: plan.needs.filter(need => Int(need.0) > Int(name)) })
+  })
+}
+
+test "every verdict agrees with the model" (drawn: [FlagPlan; 4], person: Person) {
+  plans = without_circles(drawn)
+  config = build(plans)
+  for name in Name.all {
+    decision = decide(config, name, person)
+    expect (decision.value(), decision.verdict.reason) == model_decide(plans, name, person)
+    for other in Name.all {
+      expect decision.upstream.has(other.name) == model_needs(plans, name, other)
+      if decision.upstream.get(other.name) is some(verdict) {
+        expect (verdict.value, verdict.reason) == model_decide(plans, other, person)
+      }
+    }
+  }
+}
+
+test "saving, or listing the flags backward, changes no decision" (
+  drawn: [FlagPlan; 4],
+  person: Person,
+) {
+  config = build(without_circles(drawn))
+  backward = Config<Int, Trait>.build(config.flags.values().reversed(), config.layers.values())
+  reloaded = Config<Int, Trait>.from_json(config.to_json())
+  for name in Name.all {
+    expect decide(backward, name, person) == decide(config, name, person)
+    expect decide(reloaded, name, person) == decide(config, name, person)
+  }
+}
+
+test "a subject keeps its rule when that rule's rollout widens" (
+  drawn: [FlagPlan; 4],
+  person: Person,
+  size: Quarters,
+) {
+  config = build(without_circles(drawn))
+  for name in Name.all {
+    :rule(rule) = decide(config, name, person).verdict.reason else continue
+    var wider = copy config
+    wider.widen(name.name, rule, percent(size)) catch _ { expect wider == config }
+    expect decide(wider, name, person).verdict.reason == :rule(rule)
+  }
+}
