@@ -1,0 +1,61 @@
+// Runs configurations far larger than a real one, where recursion would overflow the stack and
+// quadratic work would take minutes.
+import featureflags { Config, Experiment, Flag, Layer, Prerequisite, Rollout, Rule }
+import xxh
+
+type Fleet = Config<Bool, Int>
+
+fn is_on(fleet: Fleet, flag: Str, device: Int) -> Bool {
+  decision =
+    fleet.decide(flag, device, (least, id) => id >= least, id => "{id}", bytes => xxh.xxh64(bytes))
+  decision.value()
+}
+
+fn long_chain() {
+  flags = List.filled_by(100_000, n => Flag<Bool, Int> {
+    name: "{n}",
+    default: false,
+    prerequisites: if n < 99_999 { [Prerequisite { flag: "{n + 1}", value: true }] } else { [] },
+    rules: [Rule { name: "new enough", when: [n], value: true }],
+  })
+
+  fleet = Fleet.from_json(Fleet.build(flags).to_json())
+  if not is_on(fleet, "0", 99_999) or is_on(fleet, "0", 99_998) { panic("the chain is broken") }
+}
+
+fn full_layer() {
+  var layer = Layer.new("radio", "radio-1")
+  for n in 0..10_000 { layer.add("{n}", 0.01) }
+  rules = List.filled_by(10_000, n => Rule<Bool, Int> {
+    name: "{n}",
+    experiment: Experiment { layer: "radio", name: "{n}" },
+    value: true,
+  })
+
+  built = Fleet.build([Flag { name: "radio", default: false, rules }], [layer])
+  fleet = Fleet.from_json(built.to_json())
+  for device in 0..100 {
+    if not is_on(fleet, "radio", device) { panic("a full layer left a device out") }
+  }
+}
+
+fn million_devices() {
+  rule = Rule<Bool, Int> { name: "stage", rollout: Rollout { percent: 5, salt: "v2" }, value: true }
+  fleet = Fleet.build([Flag { name: "firmware", default: false, rules: [rule] }])
+  var reached = 0
+  for device in 0..1_000_000 {
+    if is_on(fleet, "firmware", device) { reached += 1 }
+  }
+
+  if not (49_000 <= reached <= 51_000) { panic("5% reached {reached} devices of a million") }
+}
+
+fn main() {
+  start = Clock.monotonic()
+  long_chain()
+  Log.line("a chain of 100,000 flags: done at {Clock.monotonic() - start}")
+  full_layer()
+  Log.line("a layer of 10,000 experiments: done at {Clock.monotonic() - start}")
+  million_devices()
+  Log.line("a million devices: done at {Clock.monotonic() - start}")
+}
