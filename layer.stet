@@ -14,11 +14,16 @@ pub type Layer {
   // The experiment that holds each bucket. Its buckets share one copy of its name.
   owners: List<Frozen<Text>?>,
 } where owners.size == bucket_count
+  claim every owner in @owners {
+    if owner is some(name) { @experiments.has(name) }
+  }
 
 pub Layer is Equal
 
 // The salt decides which bucket each subject has, so give each layer its own.
 pub fn Layer.new(name: Str, salt: Str) -> Layer {
+  claim result.free() == 100 and result.experiments.is_empty()
+
   Layer { name, salt, experiments: Set(), owners: List.filled(bucket_count, none) }
 }
 
@@ -38,6 +43,10 @@ pub fn Layer.free(self) -> Percent { percent_of(@free_buckets()) }
 
 // Starts an experiment, with `percent` of the layer.
 pub fn Layer.add(edit self, experiment: Str, percent: Percent) fails LayerError {
+  claim fails == ((old self).share(experiment) is not none or percent > (old self).free())
+  claim if fails { identical(self, old self) } else { @share(experiment) == percent }
+  claim @took_only_free_buckets(old self, experiment)
+
   if @experiments.has(experiment) { fail :duplicate_experiment(experiment) }
   @check_room(buckets_in(percent))
   @experiments.add(experiment)
@@ -46,6 +55,11 @@ pub fn Layer.add(edit self, experiment: Str, percent: Percent) fails LayerError 
 
 // Grows an experiment to `percent` of the layer in all. No bucket that's held changes hands.
 pub fn Layer.grow(edit self, experiment: Str, percent: Percent) fails LayerError {
+  claim succeeds == (old self).can_grow(experiment, percent)
+  claim if fails { identical(self, old self) } else { @share(experiment) == percent }
+  claim @took_only_free_buckets(old self, experiment)
+  claim identical(@experiments, old @experiments)
+
   current = @share(experiment) else fail :unknown_experiment(experiment)
   if percent < current { fail :would_shrink(current, percent) }
   extra = buckets_in(percent) - buckets_in(current)
@@ -55,6 +69,13 @@ pub fn Layer.grow(edit self, experiment: Str, percent: Percent) fails LayerError
 
 // Ends an experiment, and frees its buckets for others.
 pub fn Layer.remove(edit self, experiment: Str) fails LayerError {
+  claim fails == ((old self).share(experiment) is none)
+  claim if fails { identical(self, old self) } else { @share(experiment) is none }
+  claim every bucket in 0..bucket_count {
+    spec before = (old self).owner(bucket)
+    if before == experiment { @owner(bucket) is none } else { @owner(bucket) == before }
+  }
+
   if not @experiments.has(experiment) { fail :unknown_experiment(experiment) }
   for edit owner in @owners {
     if is_held_by(owner, experiment) { owner = none }
@@ -69,11 +90,19 @@ fn Layer.check_room(self, extra: BucketCount) fails LayerError {
 
 // Gives an experiment the lowest `count` free buckets.
 fn Layer.assign(edit self, experiment: Str, count: BucketCount) {
+  require @experiments.has(experiment) and count <= @free_buckets()
+  claim @held_by(experiment) == (old self).held_by(experiment) + count
+  claim @took_only_free_buckets(old self, experiment)
+  claim identical(@experiments, old @experiments)
+
   name = Frozen<Text>.of(experiment)
   var left = count
-  for edit owner in @owners {
-    if left > 0 and owner is none {
-      owner = name
+  for bucket in 0..bucket_count {
+    invariant @held_by(experiment) + left == (old self).held_by(experiment) + count
+    invariant left <= @owners[bucket..].count(owner => owner is none)
+
+    if left > 0 and @owners[bucket] is none {
+      @owners[bucket] = name
       left -= 1
     }
   }
@@ -87,4 +116,19 @@ fn Layer.free_buckets(self) -> BucketCount { @owners.count(owner => owner is non
 
 fn is_held_by(owner: Frozen<Text>?, experiment: Str) -> Bool {
   owner is some(name) and name[..] == experiment
+}
+
+// The claims above are written in terms of these definitions.
+
+pub spec fn Layer.can_grow(self, experiment: Str, percent: Percent) -> Bool {
+  @share(experiment) is some(current) and current <= percent <= current + @free()
+}
+
+// Every subject still has its bucket, and the only buckets that changed hands were free ones that
+// went to this experiment.
+pub spec fn Layer.took_only_free_buckets(self, before: Layer, experiment: Str) -> Bool {
+  @name == before.name and @salt == before.salt and every bucket in 0..bucket_count {
+    @owner(bucket) == before.owner(bucket)
+      or (before.owner(bucket) is none and @owner(bucket) == experiment)
+  }
 }
