@@ -94,14 +94,49 @@ pub fn Config.decide<Value: Owned + Copy + Equal, Condition: Owned + Copy, Conte
   key_of: pure fn(Context) -> Text?,
   hash: pure fn([u8]) -> u64,
 ) -> Decision<Value, Condition> fails UnknownFlag {
+  claim fails == not @flags.has(flag)
+  claim if succeeds {
+    @calls_for(
+      flag,
+      result.verdict,
+      result.upstream,
+      key_of(context),
+      condition => holds(condition, context),
+      hash,
+    )
+  }
+
+  claim if succeeds {
+    every name, verdict in result.upstream {
+      @calls_for(
+        name,
+        verdict,
+        result.upstream,
+        key_of(context),
+        condition => holds(condition, context),
+        hash,
+      )
+    }
+  }
+
   found = @flags.get(flag) else fail UnknownFlag { flag }
   key = key_of(context)
 
   var upstream = Map<Text, Verdict<Value, Condition>>()
-  for position in upstream_of(found, @flags) {
-    needed = @flags.value_at(position)
-    upstream[needed.name] =
-      needed.decide(upstream, @layers, key, condition => holds(condition, context), hash)
+  positions = upstream_of(found, @flags)
+  for done, position in positions {
+    invariant every name, _ in upstream {
+      any at in 0..done { @flags.position(name) == positions[at] }
+    }
+
+    invariant every name, verdict in upstream {
+      @calls_for(name, verdict, upstream, key, condition => holds(condition, context), hash)
+    }
+
+    next = @flags.value_at(position)
+      .decide(upstream, @layers, key, condition => holds(condition, context), hash)
+    prove not upstream.has(@flags.key_at(position))
+    upstream[@flags.key_at(position)] = next
   }
 
   verdict = found.decide(upstream, @layers, key, condition => holds(condition, context), hash)
@@ -145,4 +180,17 @@ pub fn Config.from_json<Value: Owned + Copy + Json, Condition: Owned + Copy + Js
 ) -> Config<Value, Condition> fails ConfigError | json.Error {
   saved = json.decode_strict<SavedConfig<Value, Condition>>(text)
   Config<Value, Condition>.build(saved.flags, saved.layers)
+}
+
+// Whether this is the right verdict for the flag of that name, given the verdicts in `upstream`.
+spec fn Config.calls_for<Value: Owned + Equal, Condition: Owned>(
+  self,
+  name: Str,
+  verdict: Verdict<Value, Condition>,
+  upstream: Map<Text, Verdict<Value, Condition>>,
+  key: Str?,
+  holds: pure fn(Condition) -> Bool,
+  hash: pure fn([u8]) -> u64,
+) -> Bool {
+  @flags.get(name) is some(flag) and flag.calls_for(verdict, upstream, @layers, key, holds, hash)
 }

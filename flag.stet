@@ -1,4 +1,6 @@
 // A flag as its user writes it, and how one flag is decided.
+part flag_spec
+
 import ./buckets { Percent, bucket_of, buckets_in }
 import ./decision { Attempt, LayerBucket, PrerequisiteCheck, RolloutBucket, Verdict }
 import ./layer { Layer }
@@ -42,6 +44,8 @@ internal fn Flag.decide<Value: Owned + Copy + Equal, Condition: Owned + Copy>(
   holds: pure fn(Condition) -> Bool,
   hash: pure fn([u8]) -> u64,
 ) -> Verdict<Value, Condition> {
+  claim @calls_for(result, upstream, layers, key, holds, hash)
+
   prerequisites = @prerequisites.map(each => {
     PrerequisiteCheck { flag: each.flag, wanted: each.value, actual: upstream[each.flag].value }
   })
@@ -80,6 +84,9 @@ internal fn Rule.attempt<Value: Owned, Condition: Owned + Copy>(
   holds: pure fn(Condition) -> Bool,
   hash: pure fn([u8]) -> u64,
 ) -> Attempt<Condition> {
+  claim (result.outcome is :matched) == @takes_in(layers, key, holds, hash)
+  claim @is_reported_by(result, layers, key, holds, hash)
+
   if @when.first_where(condition => not holds(condition)) is some(condition) {
     return Attempt { rule: @name, outcome: :failed_condition(condition) }
   }

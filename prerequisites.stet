@@ -32,6 +32,10 @@ internal fn upstream_of<Value: Owned, Condition: Owned>(
   flag: Flag<Value, Condition>,
   flags: Map<Text, Flag<Value, Condition>>,
 ) -> List<Int> {
+  claim every i in 0..result.size {
+    every j in 0..i { result[j] < result[i] }
+  }
+
   if flag.prerequisites.is_empty() { return [] }
 
   var positions =

@@ -1,0 +1,134 @@
+// What it means for a flag to be decided rightly. Only claims use these definitions.
+part of flag
+
+// The verdict has the value and the reason that the flag calls for, and it explains them truly.
+internal spec fn Flag.calls_for<Value: Owned + Equal, Condition: Owned>(
+  self,
+  verdict: Verdict<Value, Condition>,
+  upstream: Map<Text, Verdict<Value, Condition>>,
+  layers: Map<Text, Layer>,
+  key: Str?,
+  holds: pure fn(Condition) -> Bool,
+  hash: pure fn([u8]) -> u64,
+) -> Bool {
+  verdict.flag == @name
+    and @is_checked_by(verdict.prerequisites, upstream)
+    and @follows_rules(verdict, layers, key, holds, hash)
+}
+
+// There's a check for each prerequisite, with the value that the other flag was given.
+spec fn Flag.is_checked_by<Value: Owned + Equal, Condition: Owned>(
+  self,
+  checks: [PrerequisiteCheck<Value>],
+  upstream: Map<Text, Verdict<Value, Condition>>,
+) -> Bool {
+  checks.size == @prerequisites.size and every at, check in checks {
+    check.flag == @prerequisites[at].flag
+      and identical(check.wanted, @prerequisites[at].value)
+      and upstream.get(check.flag) is some(other)
+      and identical(check.actual, other.value)
+  }
+}
+
+spec fn Flag.follows_rules<Value: Owned + Equal, Condition: Owned>(
+  self,
+  verdict: Verdict<Value, Condition>,
+  layers: Map<Text, Layer>,
+  key: Str?,
+  holds: pure fn(Condition) -> Bool,
+  hash: pure fn([u8]) -> u64,
+) -> Bool {
+  tried = verdict.attempts.size
+  are_all_met = every check in verdict.prerequisites { check.actual == check.wanted }
+  if tried > @rules.size { return false }
+
+  are_attempts_true = every at, attempt in verdict.attempts {
+    @rules[at].is_reported_by(attempt, layers, key, holds, hash)
+  }
+
+  are_attempts_true and match verdict.reason {
+    :unmet_prerequisite(flag) => tried == 0
+      and identical(verdict.value, @default)
+      and any check in verdict.prerequisites { check.flag == flag and check.actual != check.wanted }
+    :no_rule_matched => are_all_met
+      and tried == @rules.size
+      and identical(verdict.value, @default)
+      and every at in 0..tried { not @rules[at].takes_in(layers, key, holds, hash) }
+    :rule(name) => are_all_met
+      and tried > 0
+      and name == @rules[tried - 1].name
+      and identical(verdict.value, @rules[tried - 1].value)
+      and @rules[tried - 1].takes_in(layers, key, holds, hash)
+      and every at in 0..tried - 1 { not @rules[at].takes_in(layers, key, holds, hash) }
+  }
+}
+
+// Whether a subject meets every condition of a rule, and is in its experiment and its rollout.
+internal spec fn Rule.takes_in<Value: Owned, Condition: Owned>(
+  self,
+  layers: Map<Text, Layer>,
+  key: Str?,
+  holds: pure fn(Condition) -> Bool,
+  hash: pure fn([u8]) -> u64,
+) -> Bool {
+  if @experiment is some(experiment) and not experiment.has(key, layers, hash) { return false }
+  if @rollout is some(rollout) and not rollout.has(key, hash) { return false }
+  every condition in @when { holds(condition) }
+}
+
+internal spec fn Experiment.has(
+  self,
+  key: Str?,
+  layers: Map<Text, Layer>,
+  hash: pure fn([u8]) -> u64,
+) -> Bool {
+  key is some(known)
+    and layers.get(@layer) is some(layer)
+    and layer.owner(bucket_of(:layer, layer.salt, known, hash)) == @name
+}
+
+internal spec fn Rollout.has(self, key: Str?, hash: pure fn([u8]) -> u64) -> Bool {
+  key is some(known) and bucket_of(:rollout, @salt, known, hash) < @percent.units
+}
+
+// The attempt's outcome is true of the subject, and it names each bucket that led to it.
+spec fn Rule.is_reported_by<Value: Owned, Condition: Owned>(
+  self,
+  attempt: Attempt<Condition>,
+  layers: Map<Text, Layer>,
+  key: Str?,
+  holds: pure fn(Condition) -> Bool,
+  hash: pure fn([u8]) -> u64,
+) -> Bool {
+  names_layer_bucket = match @experiment {
+    none => attempt.layer is none
+    some(experiment) => key is some(known)
+      and layers.get(experiment.layer) is some(layer)
+      and attempt.layer is some(place)
+      and place.layer == layer.name
+      and place.bucket == bucket_of(:layer, layer.salt, known, hash)
+      and place.owner == layer.owner(place.bucket)
+  }
+
+  names_rollout_bucket = match @rollout {
+    none => attempt.rollout is none
+    some(rollout) => key is some(known)
+      and attempt.rollout is some(place)
+      and place.bucket == bucket_of(:rollout, rollout.salt, known, hash)
+      and place.percent == rollout.percent
+  }
+
+  attempt.rule == @name and match attempt.outcome {
+    :matched => @takes_in(layers, key, holds, hash) and names_layer_bucket and names_rollout_bucket
+    :failed_condition(failed) => not holds(failed) and any each in @when { identical(each, failed) }
+    :no_key => key is none and (@experiment is not none or @rollout is not none)
+    :outside_experiment(name) => names_layer_bucket
+      and @experiment is some(experiment)
+      and experiment.name == name
+      and not experiment.has(key, layers, hash)
+    :outside_rollout => names_layer_bucket
+      and names_rollout_bucket
+      and @rollout is some(rollout)
+      and not rollout.has(key, hash)
+  }
+}
