@@ -12,7 +12,7 @@ import ./decision
 import ./errors
 import ./flag as flags
 import ./layer as layers
-import ./prerequisites { in_dependency_order, upstream_of }
+import ./prerequisites { in_dependency_order, is_in_dependency_order, upstream_of }
 
 pub type Flag<Value: Owned, Condition: Owned> = flags.Flag<Value, Condition>
 pub type Rule<Value: Owned, Condition: Owned> = flags.Rule<Value, Condition>
@@ -39,16 +39,28 @@ pub type UnknownFlag = errors.UnknownFlag
 
 // Flags and layers that have been checked, and are ready to be decided.
 pub type Config<Value: Owned, Condition: Owned> {
-  // Each flag comes after its prerequisites.
   pub readonly flags: Map<Text, Flag<Value, Condition>>,
   pub readonly layers: Map<Text, Layer>,
 }
+  claim is_in_dependency_order(@flags)
 
 // Checks flags, which may be in any order, and the layers that their experiments are in.
 pub fn Config.build<Value: Owned + Copy, Condition: Owned + Copy>(
   flags: [Flag<Value, Condition>],
   layers: [Layer] = [],
 ) -> Config<Value, Condition> fails ConfigError {
+  claim if succeeds {
+    every flag in flags {
+      result.flags.get(flag.name) is some(kept) and identical(kept, flag)
+    }
+  }
+
+  claim if succeeds {
+    every layer in layers {
+      result.layers.get(layer.name) is some(kept) and identical(kept, layer)
+    }
+  }
+
   var layers_by_name = Map<Text, Layer>()
   for layer in layers {
     if layers_by_name.has(layer.name) { fail :duplicate_layer(layer.name) }

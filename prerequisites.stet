@@ -3,10 +3,83 @@ import graph { Graph }
 import ./errors { ConfigError }
 import ./flag { Flag }
 
+// Every prerequisite is there, and comes before the flag that needs it. So there's no circle.
+internal spec fn is_in_dependency_order<Value: Owned, Condition: Owned>(
+  flags: Map<Text, Flag<Value, Condition>>,
+) -> Bool {
+  every at in 0..flags.size {
+    every each in flags.value_at(at).prerequisites {
+      flags.position(each.flag) is some(needed) and needed < at
+    }
+  }
+}
+
 // Returns the same flags, with each after its prerequisites.
 internal fn in_dependency_order<Value: Owned + Copy, Condition: Owned + Copy>(
   flags: Map<Text, Flag<Value, Condition>>,
 ) -> Map<Text, Flag<Value, Condition>> fails ConfigError {
+  claim if succeeds { is_in_dependency_order(result) }
+  claim if succeeds {
+    every name, flag in flags { result.get(name) is some(kept) and identical(kept, flag) }
+  }
+
+  order = sorted_positions(flags)
+  var ordered = Map<Text, Flag<Value, Condition>>()
+  for done, node in order {
+    invariant every at in 0..done { ordered.has(flags.key_at(order[at])) }
+    invariant every name, kept in ordered {
+      flags.get(name) is some(flag) and identical(kept, flag)
+    }
+
+    invariant is_in_dependency_order(ordered)
+
+    prove every each in flags.value_at(node).prerequisites { ordered.has(each.flag) }
+    ordered[flags.key_at(node)] = flags.value_at(node)
+  }
+
+  prove every name, _ in flags { flags.position(name) is some(at) and order.has(u32(at)) }
+  ordered
+}
+
+// The position of every flag, each after those of its prerequisites.
+fn sorted_positions<Value: Owned, Condition: Owned>(
+  flags: Map<Text, Flag<Value, Condition>>,
+) -> List<u32> fails ConfigError {
+  claim if succeeds {
+    every node in result { node < flags.size }
+  }
+
+  claim if succeeds {
+    every at in 0..flags.size { result.has(u32(at)) }
+  }
+
+  claim if succeeds {
+    every done, node in result {
+      every each in flags.value_at(node).prerequisites {
+        any at in 0..done { flags.position(each.flag) == Int(result[at]) }
+      }
+    }
+  }
+
+  needs =
+    Graph.from_edges(flags.size, edges_of(flags)) else panic("over 2^30 flags or prerequisites")
+  needs.reverse_toposort() catch cycle {
+    fail :circular_prerequisites(cycle.nodes.map(node => copy flags.key_at(node)))
+  }
+}
+
+// An edge from each flag's position to that of each of its prerequisites.
+fn edges_of<Value: Owned, Condition: Owned>(
+  flags: Map<Text, Flag<Value, Condition>>,
+) -> List<(Int, Int)> fails ConfigError {
+  claim if succeeds {
+    every at in 0..flags.size {
+      every each in flags.value_at(at).prerequisites {
+        flags.position(each.flag) is some(needed) and result.has((at, needed))
+      }
+    }
+  }
+
   var edges = List<(Int, Int)>()
   for position in 0..flags.size {
     for prerequisite in flags.value_at(position).prerequisites {
@@ -16,14 +89,7 @@ internal fn in_dependency_order<Value: Owned + Copy, Condition: Owned + Copy>(
     }
   }
 
-  needs = Graph.from_edges(flags.size, edges) else panic("over 2^30 flags or prerequisites")
-  order = needs.reverse_toposort() catch cycle {
-    fail :circular_prerequisites(cycle.nodes.map(node => copy flags.key_at(node)))
-  }
-
-  var ordered = Map<Text, Flag<Value, Condition>>()
-  for node in order { ordered[flags.key_at(node)] = flags.value_at(node) }
-  ordered
+  edges
 }
 
 // The positions of the flags that `flag` depends on, directly or not, from the lowest up. Each is
