@@ -158,6 +158,9 @@ pub fn Config.decide<Value: Owned + Copy + Equal, Condition: Owned + Copy, Conte
 // Widens a rule's rollout to `percent` in all. Everyone who was in it stays in it. It refuses to
 // narrow one, so to roll back, build a configuration with the lower percentage.
 pub fn Config.widen(edit self, flag: Str, rule: Str, percent: Percent) fails RolloutError {
+  claim succeeds == ((old self).percent_of(flag, rule) is some(current) and current <= percent)
+  claim if fails { identical(self, old self) } else { @percent_of(flag, rule) == percent }
+
   edit found = @flags.get(flag) else fail :unknown_flag(flag)
   at = found.rules.find_where(each => each.name == rule) else fail :unknown_rule(flag, rule)
   edit rollout = found.rules[at].rollout else fail :no_rollout(flag, rule)
@@ -167,6 +170,16 @@ pub fn Config.widen(edit self, flag: Str, rule: Str, percent: Percent) fails Rol
 
 // Grows an experiment to `percent` of its layer in all, as `Layer.grow` does.
 pub fn Config.grow(edit self, layer: Str, experiment: Str, percent: Percent) fails LayerError {
+  claim succeeds
+    == (old @layers.get(layer) is some(before) and before.can_grow(experiment, percent))
+  claim if fails {
+    identical(self, old self)
+  } else {
+    @layers.get(layer)?.share(experiment) == percent
+  }
+
+  claim identical(@flags, old @flags)
+
   edit found = @layers.get(layer) else fail :unknown_layer(layer)
   found.grow(experiment, percent)
 }
@@ -205,4 +218,10 @@ spec fn Config.calls_for<Value: Owned + Equal, Condition: Owned>(
   hash: pure fn([u8]) -> u64,
 ) -> Bool {
   @flags.get(name) is some(flag) and flag.calls_for(verdict, upstream, @layers, key, holds, hash)
+}
+
+// How wide a rule's rollout is, or none if there's no such rollout.
+spec fn Config.percent_of(self, flag: Str, rule: Str) -> Percent? {
+  rules = (try @flags.get(flag)).rules
+  rules[try rules.find_where(each => each.name == rule)].rollout?.percent
 }
