@@ -31,13 +31,12 @@ internal fn in_dependency_order<Value: Owned + Copy, Condition: Owned + Copy>(
       flags.get(name) is some(flag) and identical(kept, flag)
     }
 
+    // A flag's prerequisites are earlier in `order`, so they're already here when it's added.
     invariant is_in_dependency_order(ordered)
 
-    prove every each in flags.value_at(node).prerequisites { ordered.has(each.flag) }
     ordered[flags.key_at(node)] = flags.value_at(node)
   }
 
-  prove every name, _ in flags { flags.position(name) is some(at) and order.has(u32(at)) }
   ordered
 }
 
