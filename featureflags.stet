@@ -12,6 +12,7 @@ import ./decision
 import ./errors
 import ./flag as flags
 import ./layer as layers
+import ./saved_config { SavedConfig, from_saved, to_saved }
 import ./prerequisites { in_dependency_order, is_in_dependency_order, upstream_of }
 
 pub type Flag<Value: Owned, Condition: Owned> = flags.Flag<Value, Condition>
@@ -184,18 +185,12 @@ pub fn Config.grow(edit self, layer: Str, experiment: Str, percent: Percent) fai
   found.grow(experiment, percent)
 }
 
-data SavedConfig<Value: Owned, Condition: Owned> {
-  flags: List<Flag<Value, Condition>>,
-  layers: List<Layer> = [],
-}
-
-SavedConfig<Value: Owned + Json, Condition: Owned + Json> is Json
-
 // Writes the flags and layers, with the buckets that each experiment holds. Save this after an
 // experiment grows, since a layer that's made again from percentages may give out other buckets.
 pub fn Config.to_json<Value: Owned + Copy + Json, Condition: Owned + Copy + Json>(self) -> Text
     fails TooDeep {
-  json.pretty(json.encode_deep(SavedConfig { flags: @flags.values(), layers: @layers.values() }))
+  saved = SavedConfig { flags: @flags.map((_, flag) => to_saved(flag)), layers: @layers.values() }
+  json.pretty(json.encode(saved))
 }
 
 // Reads a configuration, and checks it as `build` does. An unknown field is refused, since a rule
@@ -203,8 +198,9 @@ pub fn Config.to_json<Value: Owned + Copy + Json, Condition: Owned + Copy + Json
 pub fn Config.from_json<Value: Owned + Copy + Json, Condition: Owned + Copy + Json>(
   text: Str,
 ) -> Config<Value, Condition> fails ConfigError | json.Error {
-  saved = json.decode_strict<SavedConfig<Value, Condition>>(text)
-  Config<Value, Condition>.build(saved.flags, saved.layers)
+  saved = json.decode_strict<SavedConfig>(text)
+  flags = saved.flags.map(flag => from_saved<Value, Condition>(flag))
+  Config<Value, Condition>.build(flags, saved.layers)
 }
 
 // Whether this is the right verdict for the flag of that name, given the verdicts in `upstream`.

@@ -82,6 +82,14 @@ test "a damaged file is refused" {
   expect ShopConfig.from_json(saved.replace(good, bad)) fails json.Error { .. }
 }
 
+test "a value or a condition of the wrong type is refused, and its flag is named" {
+  (good, bad) = each((`"express"`, `"expresso"`), (`"NZ"`, `64`))
+  expect ShopConfig.from_json(saved.replace(good, bad)) fails json.Error {
+    path: "flags.checkout",
+    ..,
+  }
+}
+
 test "a file is checked as any configuration is" {
   expect ShopConfig.from_json(
     saved.replace(`"flag":"cart"`, `"flag":"checkout"`)

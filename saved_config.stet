@@ -1,0 +1,56 @@
+// The form in which a configuration is saved.
+import json { Json, RawJson }
+import ./flag { Flag, Prerequisite, Rule }
+import ./layer { Layer }
+
+// The user's values and conditions are raw JSON here, so that this record isn't generic. If a
+// generic function reads or writes a generic record, the toolchain reports the package as not fully
+// proved to everyone who adds it.
+internal data SavedConfig { flags: List<Flag<RawJson, RawJson>>, layers: List<Layer> = [] }
+
+pub SavedConfig is Json
+
+internal fn to_saved<Value: Owned + Json, Condition: Owned + Json>(
+  flag: Flag<Value, Condition>,
+) -> Flag<RawJson, RawJson> fails TooDeep {
+  convert(flag, value => to_raw(value), condition => to_raw(condition))
+}
+
+internal fn from_saved<Value: Owned + Json, Condition: Owned + Json>(
+  flag: Flag<RawJson, RawJson>,
+) -> Flag<Value, Condition> fails json.Error {
+  convert(flag, raw => from_raw<Value>(raw, flag.name), raw => from_raw<Condition>(raw, flag.name))
+}
+
+fn to_raw<T: Json>(value: T) -> RawJson fails TooDeep {
+  RawJson.read_json(json.encode_deep(value)) else panic("what was just written is JSON")
+}
+
+fn from_raw<T: Owned + Json>(raw: RawJson, flag: Str) -> T fails json.Error {
+  json.decode_strict<T>(raw.text()) catch e {
+    // The error's own position is within this one value, which wouldn't help to find it in a file.
+    fail json.Error { ..e, path: "flags.{flag}", offset: none }
+  }
+}
+
+// The same flag, with other types for its values and conditions.
+fn convert<Value: Owned, Condition: Owned, NewValue: Owned, NewCondition: Owned, E>(
+  flag: Flag<Value, Condition>,
+  new_value: fn(Value) -> NewValue fails E,
+  new_condition: fn(Condition) -> NewCondition fails E,
+) -> Flag<NewValue, NewCondition> fails E {
+  Flag {
+    name: flag.name,
+    default: new_value(flag.default),
+    prerequisites: flag.prerequisites.map(each => {
+      Prerequisite { flag: each.flag, value: new_value(each.value) }
+    }),
+    rules: flag.rules.map(rule => Rule {
+      name: rule.name,
+      value: new_value(rule.value),
+      when: rule.when.map(condition => new_condition(condition)),
+      experiment: rule.experiment,
+      rollout: rule.rollout,
+    }),
+  }
+}
