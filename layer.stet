@@ -35,11 +35,20 @@ pub fn Layer.owner(self, bucket: Bucket) -> Str? {
 
 // How much of the layer an experiment holds, or none if the layer has no such experiment.
 pub fn Layer.share(self, experiment: Str) -> Percent? {
+  claim (result is not none) == @experiments.has(experiment)
+  claim if result is some(share) {
+    share.units == range_list(0, bucket_count).count(bucket => @owner(bucket) == experiment)
+  }
+
   if @experiments.has(experiment) { percent_of(@held_by(experiment)) } else { none }
 }
 
 // How much of the layer no experiment holds.
-pub fn Layer.free(self) -> Percent { percent_of(@free_buckets()) }
+pub fn Layer.free(self) -> Percent {
+  claim result.units == range_list(0, bucket_count).count(bucket => @owner(bucket) is none)
+
+  percent_of(@free_buckets())
+}
 
 // Starts an experiment, with `percent` of the layer.
 pub fn Layer.add(edit self, experiment: Str, percent: Percent) fails LayerError {
