@@ -3,6 +3,7 @@
 ## Open questions about the spec
 - **Can an experiment end?** The spec only lets one grow, but then a layer would fill up for good. So one can be removed, and its buckets go to later experiments. "Nobody lands in two experiments" is read as "at the same time".
 - **What about a subject that has no stable key,** such as an anonymous visitor? It's in no experiment and no rollout, even one of 100%, and its explanation says so.
+- **Does widening promise anything about other rules?** It's read as keeping everyone in that rollout. Rules are ordered, so a wider rule may take subjects from a later rule, and may change what a flag that depends on this one gives them.
 
 ## Rules that must always hold
 1. The same configuration and context always give me the same decision.
@@ -12,3 +13,13 @@
 5. Nobody is in two experiments of one layer.
 6. An experiment grows only into free buckets. A request for more than remain is refused, and changes nothing.
 7. A configuration with a missing or circular prerequisite can't be built.
+
+## Other rules that a user would notice
+- A prerequisite is met by the other flag's value, even if that's its default. Every prerequisite is decided and reported, and the reason names the first that's unmet.
+- A rule tests its conditions in order, then its experiment, then its rollout, and reports the first that keeps the subject out.
+- A bucket is the hash of `rollout:SIZE:SALT:KEY` or `layer:SIZE:SALT:KEY`, modulo 10,000, where SIZE is the salt's length in bytes. This must never change.
+- A rollout holds the lowest buckets, so rollouts with the same salt reach the same subjects first.
+- An experiment takes the lowest free buckets. It can start at 0%, and can't shrink.
+- Asking for the percentage that a rollout or an experiment already has succeeds, and changes nothing.
+- A configuration keeps and saves its flags with each after its prerequisites, which may not be the order given.
+- Loading refuses an unknown field, and a bucket that's listed twice.
