@@ -8,7 +8,7 @@ import ./layer { Layer }
 // proved to everyone who adds it.
 internal data SavedConfig { flags: List<Flag<RawJson, RawJson>>, layers: List<Layer> = [] }
 
-pub SavedConfig is Json
+pub SavedConfig is Json { is_saved = true }
 
 internal fn to_saved<Value: Owned + Json, Condition: Owned + Json>(
   flag: Flag<Value, Condition>,
