@@ -17,5 +17,17 @@ internal type Purpose = rollout | layer
 // Changing what's hashed would move every subject of every user to another bucket. The salt's size
 // is there so that salt "a:b" with key "c" differs from salt "a" with key "b:c".
 internal fn bucket_of(purpose: Purpose, salt: Str, key: Str, hash: pure fn([u8]) -> u64) -> Bucket {
+  claim result == hash(bytes_to_hash(purpose, salt, key)) % 10_000
+
   Int(hash("{purpose.name}:{salt.size}:{salt}:{key}") % bucket_count)
+}
+
+// The format that NOTES.md promises. The salt and the key go in byte for byte.
+spec fn bytes_to_hash(purpose: Purpose, salt: Str, key: Str) -> [u8] {
+  prefix = match purpose {
+    :rollout => "rollout:".bytes
+    :layer => "layer:".bytes
+  }
+
+  prefix + signed_decimal(salt.bytes.size) + [':'] + salt.bytes + [':'] + key.bytes
 }
