@@ -17,11 +17,14 @@ pub type Layer {
   claim every owner in @owners {
     if owner is some(name) { @experiments.has(name) }
   }
+  // Another salt would reshuffle the subjects of every experiment.
+  claim every method { @name == old @name and @salt == old @salt }
 
 pub Layer is Equal
 
 // The salt decides which bucket each subject has, so give each layer its own.
 pub fn Layer.new(name: Str, salt: Str) -> Layer {
+  claim result.name == name and result.salt == salt
   claim result.free() == 100 and result.experiments.is_empty()
 
   Layer { name, salt, experiments: Set(), owners: List.filled(bucket_count, none) }
@@ -55,6 +58,8 @@ pub fn Layer.add(edit self, experiment: Str, percent: Percent) fails LayerError 
   claim fails == ((old self).share(experiment) is not none or percent > (old self).free())
   claim if fails { identical(self, old self) } else { @share(experiment) == percent }
   claim @took_only_free_buckets(old self, experiment)
+  claim @took_the_lowest_buckets(old self)
+  claim @kept_other_experiments(old self, experiment)
 
   if @experiments.has(experiment) { fail :duplicate_experiment(experiment) }
   @check_room(buckets_in(percent))
@@ -67,7 +72,9 @@ pub fn Layer.grow(edit self, experiment: Str, percent: Percent) fails LayerError
   claim succeeds == (old self).can_grow(experiment, percent)
   claim if fails { identical(self, old self) } else { @share(experiment) == percent }
   claim @took_only_free_buckets(old self, experiment)
+  claim @took_the_lowest_buckets(old self)
   claim identical(@experiments, old @experiments)
+  claim if (old self).share(experiment) == percent { identical(self, old self) }
 
   current = @share(experiment) else fail :unknown_experiment(experiment)
   if percent < current { fail :would_shrink(current, percent) }
@@ -80,6 +87,7 @@ pub fn Layer.grow(edit self, experiment: Str, percent: Percent) fails LayerError
 pub fn Layer.remove(edit self, experiment: Str) fails LayerError {
   claim fails == ((old self).share(experiment) is none)
   claim if fails { identical(self, old self) } else { @share(experiment) is none }
+  claim @kept_other_experiments(old self, experiment)
   claim every bucket in 0..bucket_count {
     spec before = (old self).owner(bucket)
     if before == experiment { @owner(bucket) is none } else { @owner(bucket) == before }
@@ -102,13 +110,17 @@ fn Layer.assign(edit self, experiment: Str, count: BucketCount) {
   require @experiments.has(experiment) and count <= @free_buckets()
   claim @held_by(experiment) == (old self).held_by(experiment) + count
   claim @took_only_free_buckets(old self, experiment)
+  claim @took_the_lowest_buckets(old self)
   claim identical(@experiments, old @experiments)
+  claim if count == 0 { identical(self, old self) }
 
   name = Frozen<Text>.of(experiment)
   var left = count
   for bucket in 0..bucket_count {
     invariant @held_by(experiment) + left == (old self).held_by(experiment) + count
     invariant left <= @owners[bucket..].count(owner => owner is none)
+    invariant left == 0 or every lower in 0..bucket { @owners[lower] is not none }
+    invariant @took_the_lowest_buckets(old self)
 
     if left > 0 and @owners[bucket] is none {
       @owners[bucket] = name
@@ -139,5 +151,19 @@ pub spec fn Layer.took_only_free_buckets(self, before: Layer, experiment: Str) -
   @name == before.name and @salt == before.salt and every bucket in 0..bucket_count {
     @owner(bucket) == before.owner(bucket)
       or (before.owner(bucket) is none and @owner(bucket) == experiment)
+  }
+}
+
+// No free bucket was passed over for a higher one.
+pub spec fn Layer.took_the_lowest_buckets(self, before: Layer) -> Bool {
+  every taken in 0..bucket_count {
+    @owner(taken) == before.owner(taken) or every lower in 0..taken { @owner(lower) is not none }
+  }
+}
+
+// No experiment but this one has come or gone, even one that has no buckets.
+pub spec fn Layer.kept_other_experiments(self, before: Layer, experiment: Str) -> Bool {
+  every other: Text {
+    other == experiment or @experiments.has(other) == before.experiments.has(other)
   }
 }

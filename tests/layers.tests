@@ -43,6 +43,16 @@ test "a removed experiment's buckets go to the next that grows" {
   expect layer.owner(0) == "b" and layer.owner(4499) == "b" and layer.owner(4500) is none
 }
 
+test "an experiment at 0%, and the layer's name and salt, outlast changes to the others" {
+  var layer = layer_with_two()
+  layer.add("waiting", 0)
+  layer.add("c", 5)
+  layer.grow("b", 35)
+  layer.remove("a")
+  expect layer.experiments.keys() == ["b", "waiting", "c"] and layer.share("waiting") == 0
+  expect layer.name == "checkout" and layer.salt == "pepper"
+}
+
 type Name = a | b | c
 type Step = add(Name, Percent) | grow(Name, Percent) | remove(Name)
 
@@ -84,6 +94,7 @@ test "shares follow a model, and a bucket leaves its experiment only when that e
     is_allowed = model_step(edit shares, step)
     expect real_step(edit layer, step) == is_allowed
     expect is_allowed or layer == before
+    expect layer.name == "checkout" and layer.salt == "pepper"
     expect Name.all.all(name => layer.share(name.name)?.units == shares.get(name))
     expect layer.free().units == 10_000 - shares.values().sum()
 
