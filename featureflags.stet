@@ -6,6 +6,8 @@
 
 pub module
 
+part config_spec
+
 import json { Json }
 import ./buckets
 import ./decision
@@ -161,6 +163,7 @@ pub fn Config.decide<Value: Owned + Copy + Equal, Condition: Owned + Copy, Conte
 pub fn Config.widen(edit self, flag: Str, rule: Str, percent: Percent) fails RolloutError {
   claim succeeds == ((old self).percent_of(flag, rule) is some(current) and current <= percent)
   claim if fails { identical(self, old self) } else { @percent_of(flag, rule) == percent }
+  claim @is_same_but_for_percent(old self, flag, rule)
 
   edit found = @flags.get(flag) else fail :unknown_flag(flag)
   at = found.rules.find_where(each => each.name == rule) else fail :unknown_rule(flag, rule)
@@ -180,6 +183,15 @@ pub fn Config.grow(edit self, layer: Str, experiment: Str, percent: Percent) fai
   }
 
   claim identical(@flags, old @flags)
+  claim every other: Text {
+    other == layer or identical(@layers.get(other), (old self).layers.get(other))
+  }
+
+  claim if (old self).layers.get(layer) is some(before) {
+    @layers.get(layer) is some(after)
+      and after.took_only_free_buckets(before, experiment)
+      and identical(after.experiments, before.experiments)
+  }
 
   edit found = @layers.get(layer) else fail :unknown_layer(layer)
   found.grow(experiment, percent)
@@ -201,23 +213,4 @@ pub fn Config.from_json<Value: Owned + Copy + Json, Condition: Owned + Copy + Js
   saved = json.decode_strict<SavedConfig>(text)
   flags = saved.flags.map(flag => from_saved<Value, Condition>(flag))
   Config<Value, Condition>.build(flags, saved.layers)
-}
-
-// Whether this is the right verdict for the flag of that name, given the verdicts in `upstream`.
-spec fn Config.calls_for<Value: Owned + Equal, Condition: Owned>(
-  self,
-  name: Str,
-  verdict: Verdict<Value, Condition>,
-  upstream: Map<Text, Verdict<Value, Condition>>,
-  key: Str?,
-  holds: pure fn(Condition) -> Bool,
-  hash: pure fn([u8]) -> u64,
-) -> Bool {
-  @flags.get(name) is some(flag) and flag.calls_for(verdict, upstream, @layers, key, holds, hash)
-}
-
-// How wide a rule's rollout is, or none if there's no such rollout.
-spec fn Config.percent_of(self, flag: Str, rule: Str) -> Percent? {
-  rules = (try @flags.get(flag)).rules
-  rules[try rules.find_where(each => each.name == rule)].rollout?.percent
 }

@@ -1,4 +1,4 @@
-// What it means for a flag to be decided rightly. Only claims use these definitions.
+// What it means for a flag to be decided or widened rightly. Only claims use these definitions.
 part of flag
 
 // The verdict has the value and the reason that the flag calls for, and it explains them truly.
@@ -131,4 +131,24 @@ spec fn Rule.is_reported_by<Value: Owned, Condition: Owned>(
       and @rollout is some(rollout)
       and not rollout.has(key, hash)
   }
+}
+
+// Nothing is different, except perhaps the percentage of this rule's rollout.
+internal spec fn Flag.is_same_but_for_percent<Value: Owned, Condition: Owned>(
+  self,
+  before: Flag<Value, Condition>,
+  rule: Str,
+) -> Bool {
+  identical(self, Flag { ..before, rules: @rules })
+    and @rules.size == before.rules.size
+    and every at, was in before.rules {
+      identical(@rules[at], was)
+        or (was.name == rule
+          and was.rollout is some(narrow)
+          and @rules[at].rollout is some(wide)
+          and identical(@rules[at], Rule {
+            ..was,
+            rollout: Rollout { ..narrow, percent: wide.percent },
+          }))
+    }
 }

@@ -74,6 +74,16 @@ test "a rollout splits an experiment into arms, even with the layer's salt, and 
   expect ids_given(config, "cart", :express, 5000).has_all(express)
 }
 
+test "growth changes one experiment, and not its namesake in another layer" {
+  var emails = Layer.new("emails", "salt"), grown = pages()
+  emails.add("cart", 20)
+  grown.grow("cart", 45)
+
+  var config = ShopConfig.build([trial("cart")], [emails, pages()])
+  config.grow("pages", "cart", 45)
+  expect config == ShopConfig.build([trial("cart")], [emails, grown])
+}
+
 test "growth that's refused changes nothing" {
   var config = two_trials()
   expect config.grow("pages", "cart", 71) fails :not_enough_room(51, 50)

@@ -1,5 +1,7 @@
 import featureflags { Percent, Rollout, RolloutBucket, Rule }
-import ./shop { ShopConfig, ShopFlag, Shopper, decide, decide_with_hash, holds, ids_given, key_of }
+import ./shop {
+  ShopConfig, ShopFlag, ShopRule, Shopper, decide, decide_with_hash, holds, ids_given, key_of,
+}
 
 fn rolled_out(percent: Percent, salt: Str = "spring") -> ShopConfig {
   ShopConfig.build([
@@ -76,4 +78,27 @@ test "a widening that's refused changes nothing" {
   expect config.widen("checkout", "rump", 50) fails :unknown_rule("checkout", "rump")
   expect config.widen("checkout", "staff", 50) fails :no_rollout("checkout", "staff")
   expect config == rolled_out(25)
+}
+
+// Two flags that have the same two rules, each with a rollout for one country.
+fn by_country(checkout_in_nz: Percent) -> ShopConfig {
+  countries: List<Text> = ["FR", "NZ"]
+  rules = countries.map(name => ShopRule {
+    name,
+    when: [:country(name)],
+    rollout: Rollout { percent: 10, salt: "spring" },
+    value: :one_page,
+  })
+
+  var checkout = ShopFlag { name: "checkout", default: :classic, rules }
+  checkout.rules[1].rollout = Rollout { percent: checkout_in_nz, salt: "spring" }
+  ShopConfig.build([ShopFlag { name: "cart", default: :classic, rules }, checkout])
+}
+
+test "widening changes one percentage, so a rollout for one country stays there" {
+  var config = by_country(10)
+  config.widen("checkout", "NZ", 100)
+  expect config == by_country(100)
+  expect decide(config, "checkout", Shopper { country: "NZ" }).value() == :one_page
+  expect decide(config, "checkout", Shopper { country: "JP" }).value() == :classic
 }

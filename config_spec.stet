@@ -1,0 +1,39 @@
+// The terms that Config's claims are written in. Only claims use these definitions.
+part of featureflags
+
+// Whether this is the right verdict for the flag of that name, given the verdicts in `upstream`.
+spec fn Config.calls_for<Value: Owned + Equal, Condition: Owned>(
+  self,
+  name: Str,
+  verdict: Verdict<Value, Condition>,
+  upstream: Map<Text, Verdict<Value, Condition>>,
+  key: Str?,
+  holds: pure fn(Condition) -> Bool,
+  hash: pure fn([u8]) -> u64,
+) -> Bool {
+  @flags.get(name) is some(flag) and flag.calls_for(verdict, upstream, @layers, key, holds, hash)
+}
+
+// How wide a rule's rollout is, or none if there's no such rollout.
+spec fn Config.percent_of(self, flag: Str, rule: Str) -> Percent? {
+  rules = (try @flags.get(flag)).rules
+  rules[try rules.find_where(each => each.name == rule)].rollout?.percent
+}
+
+// Nothing is different, even in its order, except perhaps this one rollout's percentage.
+spec fn Config.is_same_but_for_percent(
+  self,
+  before: Config<Value, Condition>,
+  flag: Str,
+  rule: Str,
+) -> Bool {
+  identical(@layers, before.layers)
+    and @flags.size == before.flags.size
+    and every at in 0..@flags.size {
+      spec now = @flags.value_at(at)
+      spec was = before.flags.value_at(at)
+      @flags.key_at(at) == before.flags.key_at(at)
+        and (identical(now, was)
+          or (@flags.key_at(at) == flag and now.is_same_but_for_percent(was, rule)))
+    }
+}
