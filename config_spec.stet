@@ -1,6 +1,24 @@
 // The terms that Config's claims are written in. Only claims use these definitions.
 part of featureflags
 
+spec fn has_distinct_rules<Value: Owned, Condition: Owned>(flag: Flag<Value, Condition>) -> Bool {
+  every at, rule in flag.rules {
+    every earlier in 0..at { flag.rules[earlier].name != rule.name }
+  }
+}
+
+// Each experiment that the flag's rules name is there.
+spec fn has_its_experiments<Value: Owned, Condition: Owned>(
+  flag: Flag<Value, Condition>,
+  layers: Map<Text, Layer>,
+) -> Bool {
+  every rule in flag.rules {
+    if rule.experiment is some(experiment) {
+      layers.get(experiment.layer) is some(layer) and layer.experiments.has(experiment.name)
+    }
+  }
+}
+
 // Whether this is the right verdict for the flag of that name, given the verdicts in `upstream`.
 spec fn Config.calls_for<Value: Owned + Equal, Condition: Owned>(
   self,

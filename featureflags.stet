@@ -46,6 +46,10 @@ pub type Config<Value: Owned, Condition: Owned> {
   pub readonly layers: Map<Text, Layer>,
 }
   claim is_in_dependency_order(@flags)
+  claim every name, layer in @layers { layer.name == name }
+  claim every name, flag in @flags { flag.name == name }
+  claim every _, flag in @flags { has_distinct_rules(flag) }
+  claim every _, flag in @flags { has_its_experiments(flag, @layers) }
 
 // Checks flags, which may be in any order, and the layers that their experiments are in.
 pub fn Config.build<Value: Owned + Copy, Condition: Owned + Copy>(
@@ -61,6 +65,19 @@ pub fn Config.build<Value: Owned + Copy, Condition: Owned + Copy>(
   claim if succeeds {
     every layer in layers {
       result.layers.get(layer.name) is some(kept) and identical(kept, layer)
+    }
+  }
+
+  // It holds nothing else.
+  claim if succeeds {
+    every name, _ in result.flags {
+      any flag in flags { flag.name == name }
+    }
+  }
+
+  claim if succeeds {
+    every name, _ in result.layers {
+      any layer in layers { layer.name == name }
     }
   }
 
@@ -84,6 +101,10 @@ fn check_rules<Value: Owned, Condition: Owned>(
   flag: Flag<Value, Condition>,
   layers: Map<Text, Layer>,
 ) fails ConfigError {
+  claim if succeeds {
+    has_distinct_rules(flag) and has_its_experiments(flag, layers)
+  }
+
   var names = Set<Text>()
   for rule in flag.rules {
     // A decision names its rule, so two rules with one name would make it ambiguous.

@@ -23,6 +23,10 @@ internal fn in_dependency_order<Value: Owned + Copy, Condition: Owned + Copy>(
     every name, flag in flags { result.get(name) is some(kept) and identical(kept, flag) }
   }
 
+  claim if succeeds {
+    every name, kept in result { flags.get(name) is some(flag) and identical(kept, flag) }
+  }
+
   order = sorted_positions(flags)
   var ordered = Map<Text, Flag<Value, Condition>>()
   for done, node in order {

@@ -112,12 +112,14 @@ test "a configuration is built unless a prerequisite is missing or circular" (pl
     plan.needs.all(need => plans.has(need.0)) and not model_needs(plans, name, name)
   })
 
-  _ = build(plans) catch _ {
+  config = build(plans) catch _ {
     expect not is_sound
     return
   }
 
   expect is_sound
+  expect config.flags.keys().sorted() == plans.map((name, _) => copy name.name).sorted()
+  expect config.layers.keys() == ["trials"]
 }
 
 // Most generated plans have a circle, so this drops the prerequisites that could form one.
