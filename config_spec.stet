@@ -19,6 +19,60 @@ spec fn has_its_experiments<Value: Owned, Condition: Owned>(
   }
 }
 
+// What the error says is true of these flags and layers.
+spec fn is_fault_in<Value: Owned, Condition: Owned>(
+  problem: ConfigError,
+  flags: [Flag<Value, Condition>],
+  layers: [Layer],
+) -> Bool {
+  match problem {
+    :duplicate_layer(name) => any at, layer in layers {
+      layer.name == name and any earlier in 0..at { layers[earlier].name == name }
+    }
+    :duplicate_flag(name) => any at, flag in flags {
+      flag.name == name and any earlier in 0..at { flags[earlier].name == name }
+    }
+    :duplicate_rule(name, rule) => any flag in flags {
+      flag.name == name and repeats_rule(flag, rule)
+    }
+    :missing_experiment(name, layer, experiment) => {
+      is_used = any flag in flags {
+        flag.name == name and uses_experiment(flag, layer, experiment)
+      }
+
+      is_used and not any each in layers { each.name == layer and each.experiments.has(experiment) }
+    }
+    :missing_prerequisite(name, needed) => {
+      is_needed = any flag in flags { flag.name == name and flag.needs(needed) }
+      is_needed and not any flag in flags { flag.name == needed }
+    }
+    :circular_prerequisites(names) => names.size > 0 and every at, name in names {
+      any flag in flags {
+        flag.name == name and flag.needs(names[next_around(at, names.size)])
+      }
+    }
+  }
+}
+
+spec fn repeats_rule<Value: Owned, Condition: Owned>(
+  flag: Flag<Value, Condition>,
+  name: Str,
+) -> Bool {
+  any at, rule in flag.rules {
+    rule.name == name and any earlier in 0..at { flag.rules[earlier].name == name }
+  }
+}
+
+spec fn uses_experiment<Value: Owned, Condition: Owned>(
+  flag: Flag<Value, Condition>,
+  layer: Str,
+  name: Str,
+) -> Bool {
+  any rule in flag.rules {
+    rule.experiment is some(used) and used.layer == layer and used.name == name
+  }
+}
+
 // Whether this is the right verdict for the flag of that name, given the verdicts in `upstream`.
 spec fn Config.calls_for<Value: Owned + Equal, Condition: Owned>(
   self,

@@ -15,7 +15,7 @@ import ./errors
 import ./flag as flags
 import ./layer as layers
 import ./saved_config { SavedConfig, from_saved, to_saved }
-import ./prerequisites { in_dependency_order, is_in_dependency_order, upstream_of }
+import ./prerequisites { in_dependency_order, is_in_dependency_order, next_around, upstream_of }
 
 pub type Flag<Value: Owned, Condition: Owned> = flags.Flag<Value, Condition>
 pub type Rule<Value: Owned, Condition: Owned> = flags.Rule<Value, Condition>
@@ -81,14 +81,24 @@ pub fn Config.build<Value: Owned + Copy, Condition: Owned + Copy>(
     }
   }
 
+  claim if fails problem { is_fault_in(problem, flags, layers) }
+
   var layers_by_name = Map<Text, Layer>()
-  for layer in layers {
+  for done, layer in layers {
+    invariant every name, _ in layers_by_name {
+      any at in 0..done { layers[at].name == name }
+    }
+
     if layers_by_name.has(layer.name) { fail :duplicate_layer(layer.name) }
     layers_by_name[layer.name] = layer
   }
 
   var flags_by_name = Map<Text, Flag<Value, Condition>>()
-  for flag in flags {
+  for done, flag in flags {
+    invariant every name, _ in flags_by_name {
+      any at in 0..done { flags[at].name == name }
+    }
+
     if flags_by_name.has(flag.name) { fail :duplicate_flag(flag.name) }
     check_rules(flag, layers_by_name)
     flags_by_name[flag.name] = flag
@@ -105,8 +115,22 @@ fn check_rules<Value: Owned, Condition: Owned>(
     has_distinct_rules(flag) and has_its_experiments(flag, layers)
   }
 
+  claim if fails problem {
+    match problem {
+      :duplicate_rule(name, rule) => name == flag.name and repeats_rule(flag, rule)
+      :missing_experiment(name, layer, experiment) => name == flag.name
+        and uses_experiment(flag, layer, experiment)
+        and not (layers.get(layer) is some(found) and found.experiments.has(experiment))
+      else => false
+    }
+  }
+
   var names = Set<Text>()
-  for rule in flag.rules {
+  for done, rule in flag.rules {
+    invariant every name in names {
+      any at in 0..done { flag.rules[at].name == name }
+    }
+
     // A decision names its rule, so two rules with one name would make it ambiguous.
     if not names.add(rule.name) { fail :duplicate_rule(flag.name, rule.name) }
 

@@ -152,3 +152,7 @@ internal spec fn Flag.is_same_but_for_percent<Value: Owned, Condition: Owned>(
           }))
     }
 }
+
+internal spec fn Flag.needs<Value: Owned, Condition: Owned>(self, other: Str) -> Bool {
+  any each in @prerequisites { each.flag == other }
+}

@@ -14,6 +14,33 @@ internal spec fn is_in_dependency_order<Value: Owned, Condition: Owned>(
   }
 }
 
+// The position that follows `at` in a circle of this size.
+internal spec fn next_around(at: Int, size: Int) -> Int {
+  if at + 1 < size { at + 1 } else { 0 }
+}
+
+spec fn each_needs_the_next<Value: Owned, Condition: Owned>(
+  circle: [Text],
+  flags: Map<Text, Flag<Value, Condition>>,
+) -> Bool {
+  circle.size > 0 and every at, name in circle {
+    flags.get(name) is some(flag) and flag.needs(circle[next_around(at, circle.size)])
+  }
+}
+
+// The error names a prerequisite that really is missing, or flags that really form a circle.
+spec fn is_fault_in<Value: Owned, Condition: Owned>(
+  problem: ConfigError,
+  flags: Map<Text, Flag<Value, Condition>>,
+) -> Bool {
+  match problem {
+    :missing_prerequisite(name, needed) =>
+      flags.get(name) is some(flag) and flag.needs(needed) and not flags.has(needed)
+    :circular_prerequisites(names) => each_needs_the_next(names, flags)
+    else => false
+  }
+}
+
 // Returns the same flags, with each after its prerequisites.
 internal fn in_dependency_order<Value: Owned + Copy, Condition: Owned + Copy>(
   flags: Map<Text, Flag<Value, Condition>>,
@@ -26,6 +53,8 @@ internal fn in_dependency_order<Value: Owned + Copy, Condition: Owned + Copy>(
   claim if succeeds {
     every name, kept in result { flags.get(name) is some(flag) and identical(kept, flag) }
   }
+
+  claim if fails problem { is_fault_in(problem, flags) }
 
   order = sorted_positions(flags)
   var ordered = Map<Text, Flag<Value, Condition>>()
@@ -64,11 +93,31 @@ fn sorted_positions<Value: Owned, Condition: Owned>(
     }
   }
 
+  claim if fails problem { is_fault_in(problem, flags) }
+
   needs =
     Graph.from_edges(flags.size, edges_of(flags)) else panic("over 2^30 flags or prerequisites")
   needs.reverse_toposort() catch cycle {
-    fail :circular_prerequisites(cycle.nodes.map(node => copy flags.key_at(node)))
+    // The graph package doesn't claim that its cycle is a real one, so that's checked here.
+    names = cycle.nodes.map(node => copy flags.key_at(node))
+    if not is_circle(names, flags) { panic("a cycle that the graph package finds is a real one") }
+    fail :circular_prerequisites(names)
   }
+}
+
+fn is_circle<Value: Owned, Condition: Owned>(
+  names: [Text],
+  flags: Map<Text, Flag<Value, Condition>>,
+) -> Bool {
+  claim result == each_needs_the_next(names, flags)
+
+  for at, name in names {
+    flag = flags.get(name) else return false
+    next = names.get(at + 1) else names[0]
+    if not flag.prerequisites.any(each => each.flag == next) { return false }
+  }
+
+  not names.is_empty()
 }
 
 // An edge from each flag's position to that of each of its prerequisites.
@@ -82,6 +131,8 @@ fn edges_of<Value: Owned, Condition: Owned>(
       }
     }
   }
+
+  claim if fails problem { is_fault_in(problem, flags) }
 
   var edges = List<(Int, Int)>()
   for position in 0..flags.size {

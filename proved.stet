@@ -1,5 +1,6 @@
 // Rules about several calls. This file is only here for its proofs, and users can't import it.
-import ./featureflags { Config, Decision, Experiment, Percent }
+import ./featureflags { Config, Decision, Experiment, Flag, Layer, Percent }
+import ./prerequisites { next_around }
 
 // Stands for any functions that a user could pass.
 pub data Hooks { holds: fn(Int, Int) -> Bool, key_of: fn(Int) -> Text?, hash: fn([u8]) -> u64 }
@@ -17,6 +18,69 @@ pub fn decide(
     x => hooks.key_of(x),
     b => hooks.hash(b),
   )
+}
+
+// Flags and layers that have no fault are never refused.
+pub fn sound_configuration_is_built(
+  flags: [Flag<Int, Int>],
+  layers: [Layer],
+  ranks: Map<Text, Int>,
+) -> Config<Int, Int> {
+  claim if is_sound(flags, layers, ranks) { succeeds }
+
+  Config<Int, Int>.build(flags, layers) catch problem {
+    proof if problem is :circular_prerequisites(circle) { rank_cannot_always_fall(circle, ranks) }
+    fail problem
+  }
+}
+
+// Flags have no circle exactly when they can be ranked with each above its prerequisites.
+spec fn is_sound(flags: [Flag<Int, Int>], layers: [Layer], ranks: Map<Text, Int>) -> Bool {
+  layers_differ = every at, layer in layers {
+    every earlier in 0..at { layers[earlier].name != layer.name }
+  }
+
+  flags_differ = every at, flag in flags {
+    every earlier in 0..at { flags[earlier].name != flag.name }
+  }
+
+  rules_differ = every flag in flags {
+    every at, rule in flag.rules {
+      every earlier in 0..at { flag.rules[earlier].name != rule.name }
+    }
+  }
+
+  has_experiments = every flag in flags {
+    every rule in flag.rules {
+      if rule.experiment is some(used) {
+        any layer in layers {
+          layer.name == used.layer and layer.experiments.has(used.name)
+        }
+      }
+    }
+  }
+
+  has_prerequisites = every flag in flags {
+    every each in flag.prerequisites {
+      rank_of(each.flag, ranks) < rank_of(flag.name, ranks)
+        and any other in flags { other.name == each.flag }
+    }
+  }
+
+  layers_differ and flags_differ and rules_differ and has_experiments and has_prerequisites
+}
+
+spec fn rank_of(flag: Str, ranks: Map<Text, Int>) -> Int { ranks.get(flag) else 0 }
+
+proof fn rank_cannot_always_fall(circle: [Text], ranks: Map<Text, Int>) {
+  require circle.size > 0
+  claim any at, name in circle {
+    rank_of(name, ranks) <= rank_of(circle[next_around(at, circle.size)], ranks)
+  }
+
+  if circle.find_min_by(name => rank_of(name, ranks)) is some(lowest) {
+    prove rank_of(circle[lowest], ranks) <= rank_of(circle[next_around(lowest, circle.size)], ranks)
+  }
 }
 
 // Whoever was in any rollout of any flag is still in it after a widening.

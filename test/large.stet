@@ -23,6 +23,21 @@ fn long_chain() {
   if not is_on(fleet, "0", 99_999) or is_on(fleet, "0", 99_998) { panic("the chain is broken") }
 }
 
+fn long_circle() {
+  flags = List.filled_by(100_000, n => Flag<Bool, Int> {
+    name: "{n}",
+    default: false,
+    prerequisites: [Prerequisite { flag: "{(n + 1) % 100_000}", value: true }],
+  })
+
+  _ = Fleet.build(flags) catch :circular_prerequisites(circle) {
+    if circle.size != 100_000 { panic("a circle of 100,000 was reported as {circle.size}") }
+    return
+  }
+
+  panic("a circle was accepted")
+}
+
 fn full_layer() {
   var layer = Layer.new("radio", "radio-1")
   for n in 0..10_000 { layer.add("{n}", 0.01) }
@@ -54,6 +69,8 @@ fn main() {
   start = Clock.monotonic()
   long_chain()
   Log.line("a chain of 100,000 flags: done at {Clock.monotonic() - start}")
+  long_circle()
+  Log.line("a circle of 100,000 flags: done at {Clock.monotonic() - start}")
   full_layer()
   Log.line("a layer of 10,000 experiments: done at {Clock.monotonic() - start}")
   million_devices()
