@@ -86,6 +86,32 @@ spec fn Config.calls_for<Value: Owned + Equal, Condition: Owned>(
   @flags.get(name) is some(flag) and flag.calls_for(verdict, upstream, @layers, key, holds, hash)
 }
 
+// Each flag in `upstream` comes before this one, and is needed by it or by another of them.
+spec fn Config.lists_only_needs_of(
+  self,
+  flag: Str,
+  upstream: Map<Text, Verdict<Value, Condition>>,
+) -> Bool {
+  every name, _ in upstream {
+    @comes_before(name, flag)
+      and (@needs(flag, name) or any other, _ in upstream { @needs(other, name) })
+  }
+}
+
+spec fn Config.is_in_order(self, upstream: Map<Text, Verdict<Value, Condition>>) -> Bool {
+  every at in 0..upstream.size {
+    every earlier in 0..at { @comes_before(upstream.key_at(earlier), upstream.key_at(at)) }
+  }
+}
+
+internal spec fn Config.comes_before(self, flag: Str, other: Str) -> Bool {
+  @flags.position(flag) is some(at) and @flags.position(other) is some(later) and at < later
+}
+
+spec fn Config.needs(self, flag: Str, other: Str) -> Bool {
+  @flags.get(flag) is some(found) and found.needs(other)
+}
+
 // How wide a rule's rollout is, or none if there's no such rollout.
 spec fn Config.percent_of(self, flag: Str, rule: Str) -> Percent? {
   rules = (try @flags.get(flag)).rules

@@ -154,6 +154,8 @@ pub fn Config.decide<Value: Owned + Copy + Equal, Condition: Owned + Copy, Conte
   key_of: pure fn(Context) -> Text?,
   hash: pure fn([u8]) -> u64,
 ) -> Decision<Value, Condition> fails UnknownFlag {
+  claim never panics
+  claim terminates
   claim fails == not @flags.has(flag)
   claim if succeeds {
     @calls_for(
@@ -179,16 +181,17 @@ pub fn Config.decide<Value: Owned + Copy + Equal, Condition: Owned + Copy, Conte
     }
   }
 
+  claim if succeeds { @lists_only_needs_of(flag, result.upstream) }
+  claim if succeeds { @is_in_order(result.upstream) }
+
   found = @flags.get(flag) else fail UnknownFlag { flag }
   key = key_of(context)
 
   var upstream = Map<Text, Verdict<Value, Condition>>()
   positions = upstream_of(found, @flags)
   for done, position in positions {
-    invariant every name, _ in upstream {
-      any at in 0..done { @flags.position(name) == positions[at] }
-    }
-
+    invariant upstream.size == done
+    invariant every at in 0..done { @flags.position(upstream.key_at(at)) == positions[at] }
     invariant every name, verdict in upstream {
       @calls_for(name, verdict, upstream, key, condition => holds(condition, context), hash)
     }

@@ -34,8 +34,6 @@ pub data Experiment { layer: Text, name: Text }
 // the same subjects, and those with different salts are independent.
 pub data Rollout { percent: Percent, salt: Text }
 
-// `upstream` has to hold a verdict for each of the flag's prerequisites, and `layers` each layer
-// that its rules name.
 internal fn Flag.decide<Value: Owned + Copy + Equal, Condition: Owned + Copy>(
   self,
   upstream: Map<Text, Verdict<Value, Condition>>,
@@ -44,6 +42,9 @@ internal fn Flag.decide<Value: Owned + Copy + Equal, Condition: Owned + Copy>(
   holds: pure fn(Condition) -> Bool,
   hash: pure fn([u8]) -> u64,
 ) -> Verdict<Value, Condition> {
+  proved require every each in @prerequisites { upstream.has(each.flag) }
+  proved require every rule in @rules { rule.has_its_layer(layers) }
+  claim never panics
   claim @calls_for(result, upstream, layers, key, holds, hash)
 
   prerequisites = @prerequisites.map(each => {
@@ -84,6 +85,8 @@ internal fn Rule.attempt<Value: Owned, Condition: Owned + Copy>(
   holds: pure fn(Condition) -> Bool,
   hash: pure fn([u8]) -> u64,
 ) -> Attempt<Condition> {
+  proved require @has_its_layer(layers)
+  claim never panics
   claim (result.outcome is :matched) == @takes_in(layers, key, holds, hash)
   claim @is_reported_by(result, layers, key, holds, hash)
 

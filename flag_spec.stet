@@ -156,3 +156,7 @@ internal spec fn Flag.is_same_but_for_percent<Value: Owned, Condition: Owned>(
 internal spec fn Flag.needs<Value: Owned, Condition: Owned>(self, other: Str) -> Bool {
   any each in @prerequisites { each.flag == other }
 }
+
+spec fn Rule.has_its_layer<Value: Owned, Condition: Owned>(self, layers: Map<Text, Layer>) -> Bool {
+  if @experiment is some(experiment) { layers.has(experiment.layer) } else { true }
+}

@@ -1,45 +1,9 @@
 // The graph that prerequisites form. Nothing here recurses, so a chain of them can be any length.
+part prerequisites_spec
+
 import graph { Graph }
 import ./errors { ConfigError }
 import ./flag { Flag }
-
-// Every prerequisite is there, and comes before the flag that needs it. So there's no circle.
-internal spec fn is_in_dependency_order<Value: Owned, Condition: Owned>(
-  flags: Map<Text, Flag<Value, Condition>>,
-) -> Bool {
-  every at in 0..flags.size {
-    every each in flags.value_at(at).prerequisites {
-      flags.position(each.flag) is some(needed) and needed < at
-    }
-  }
-}
-
-// The position that follows `at` in a circle of this size.
-internal spec fn next_around(at: Int, size: Int) -> Int {
-  if at + 1 < size { at + 1 } else { 0 }
-}
-
-spec fn each_needs_the_next<Value: Owned, Condition: Owned>(
-  circle: [Text],
-  flags: Map<Text, Flag<Value, Condition>>,
-) -> Bool {
-  circle.size > 0 and every at, name in circle {
-    flags.get(name) is some(flag) and flag.needs(circle[next_around(at, circle.size)])
-  }
-}
-
-// The error names a prerequisite that really is missing, or flags that really form a circle.
-spec fn is_fault_in<Value: Owned, Condition: Owned>(
-  problem: ConfigError,
-  flags: Map<Text, Flag<Value, Condition>>,
-) -> Bool {
-  match problem {
-    :missing_prerequisite(name, needed) =>
-      flags.get(name) is some(flag) and flag.needs(needed) and not flags.has(needed)
-    :circular_prerequisites(names) => each_needs_the_next(names, flags)
-    else => false
-  }
-}
 
 // Returns the same flags, with each after its prerequisites.
 internal fn in_dependency_order<Value: Owned + Copy, Condition: Owned + Copy>(
@@ -152,23 +116,65 @@ internal fn upstream_of<Value: Owned, Condition: Owned>(
   flag: Flag<Value, Condition>,
   flags: Map<Text, Flag<Value, Condition>>,
 ) -> List<Int> {
+  proved require is_in_dependency_order(flags)
+  proved require flags.get(flag.name) is some(kept) and identical(kept, flag)
+  claim never panics
+  claim terminates
+  claim is_upstream_of(flag, result, flags)
   claim every i in 0..result.size {
     every j in 0..i { result[j] < result[i] }
   }
 
   if flag.prerequisites.is_empty() { return [] }
 
-  var positions =
-    graph.reachable(needed_by(flag, flags), at => needed_by(flags.value_at(at), flags)).keys()
+  var positions = search_from(flag, flags).keys()
   positions.sort()
   positions
 }
 
-fn needed_by<Value: Owned, Condition: Owned>(
+// This isn't `graph.reachable`, whose claims don't say that it ends, or which nodes it asks about.
+fn search_from<Value: Owned, Condition: Owned>(
   flag: Flag<Value, Condition>,
   flags: Map<Text, Flag<Value, Condition>>,
-) -> List<Int> {
-  flag.prerequisites.map(each => {
-    flags.position(each.flag) else panic("a configuration has every prerequisite")
-  })
+) -> Set<Int> {
+  proved require is_in_dependency_order(flags)
+  proved require flags.get(flag.name) is some(kept) and identical(kept, flag)
+  claim never panics
+  claim terminates
+  claim is_upstream_of(flag, result.keys(), flags)
+
+  var found = Set<Int>(), done = 0
+  add_prerequisites(edit found, flag, flags)
+  while done < found.size {
+    decreases (1 << 32) - done  // No Set is larger than that.
+    invariant 0 <= done <= found.size
+    invariant has_only_needs_of(flag, found.keys(), flags)
+    invariant has_prerequisites_of(flag, found.keys(), flags)
+    invariant every i in 0..done {
+      has_prerequisites_of(flags.value_at(found.key_at(i)), found.keys(), flags)
+    }
+
+    add_prerequisites(edit found, flags.value_at(found.key_at(done)), flags)
+    done += 1
+  }
+
+  found
+}
+
+fn add_prerequisites<Value: Owned, Condition: Owned>(
+  edit found: Set<Int>,
+  flag: Flag<Value, Condition>,
+  flags: Map<Text, Flag<Value, Condition>>,
+) {
+  proved require every each in flag.prerequisites { flags.has(each.flag) }
+  claim never panics
+  claim (old found).keys().is_prefix_of(found.keys())
+  claim has_prerequisites_of(flag, found.keys(), flags)
+  claim every at in found {
+    (old found).has(at) or (0 <= at < flags.size and flag.needs(flags.key_at(at)))
+  }
+
+  for each in flag.prerequisites {
+    found.add(flags.position(each.flag) else panic("a configuration has every prerequisite"))
+  }
 }
