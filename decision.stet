@@ -11,7 +11,11 @@ pub data Decision<Value: Owned, Condition: Owned> {
   upstream: Map<Text, Verdict<Value, Condition>>,
 }
 
-pub fn Decision.value(self) -> read Value { @verdict.value }
+pub fn Decision.value(self) -> read Value {
+  claim identical(result, @verdict.value)
+
+  @verdict.value
+}
 
 // The value of one flag, and all that led to it.
 pub data Verdict<Value: Owned, Condition: Owned> {

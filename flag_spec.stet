@@ -49,7 +49,8 @@ spec fn Flag.follows_rules<Value: Owned + Equal, Condition: Owned>(
   are_attempts_true and match verdict.reason {
     :unmet_prerequisite(flag) => tried == 0
       and identical(verdict.value, @default)
-      and any check in verdict.prerequisites { check.flag == flag and check.actual != check.wanted }
+      and verdict.prerequisites.find_where(check => check.actual != check.wanted) is some(first)
+      and verdict.prerequisites[first].flag == flag
     :no_rule_matched => are_all_met
       and tried == @rules.size
       and identical(verdict.value, @default)
@@ -91,7 +92,8 @@ internal spec fn Rollout.has(self, key: Str?, hash: pure fn([u8]) -> u64) -> Boo
   key is some(known) and bucket_of(:rollout, @salt, known, hash) < @percent.units
 }
 
-// The attempt's outcome is true of the subject, and it names each bucket that led to it.
+// The attempt's outcome is the first thing that kept the subject out, if anything did. It names
+// each bucket that led to that, and no other.
 spec fn Rule.is_reported_by<Value: Owned, Condition: Owned>(
   self,
   attempt: Attempt<Condition>,
@@ -118,16 +120,28 @@ spec fn Rule.is_reported_by<Value: Owned, Condition: Owned>(
       and place.percent == rollout.percent
   }
 
+  names_no_bucket = attempt.layer is none and attempt.rollout is none
+  meets_conditions = every condition in @when { holds(condition) }
+
   attempt.rule == @name and match attempt.outcome {
     :matched => @takes_in(layers, key, holds, hash) and names_layer_bucket and names_rollout_bucket
-    :failed_condition(failed) => not holds(failed) and any each in @when { identical(each, failed) }
-    :no_key => key is none and (@experiment is not none or @rollout is not none)
-    :outside_experiment(name) => names_layer_bucket
+    :failed_condition(failed) => names_no_bucket
+      and @when.find_where(condition => not holds(condition)) is some(first)
+      and identical(@when[first], failed)
+    :no_key => meets_conditions
+      and names_no_bucket
+      and key is none
+      and (@experiment is not none or @rollout is not none)
+    :outside_experiment(name) => meets_conditions
+      and names_layer_bucket
+      and attempt.rollout is none
       and @experiment is some(experiment)
       and experiment.name == name
       and not experiment.has(key, layers, hash)
-    :outside_rollout => names_layer_bucket
+    :outside_rollout => meets_conditions
+      and names_layer_bucket
       and names_rollout_bucket
+      and not (@experiment is some(experiment) and not experiment.has(key, layers, hash))
       and @rollout is some(rollout)
       and not rollout.has(key, hash)
   }

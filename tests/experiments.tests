@@ -1,4 +1,4 @@
-import featureflags { Experiment, Layer, LayerBucket, Rollout, Rule }
+import featureflags { Attempt, Experiment, Layer, LayerBucket, Rollout, Rule }
 import ./shop { ShopConfig, ShopFlag, Shopper, decide, decide_with_hash, holds, ids_given, key_of }
 
 // A flag that's :express for those in the experiment of the same name.
@@ -43,6 +43,21 @@ test "what's hashed for a layer never changes, since that would move every subje
 test "a subject with no key is in no experiment" {
   decision = decide(two_trials(), "cart", Shopper { id: none })
   expect decision.value() == :classic and decision.verdict.attempts[0].outcome == :no_key
+}
+
+test "a rule reports a condition before a missing key, and its experiment before its rollout" {
+  var flag = trial("cart")
+  flag.rules[0].when = [:country("NZ"), :staff]
+  flag.rules[0].rollout = Rollout { percent: 0, salt: "arms" }
+  config = ShopConfig.build([flag], [pages()])
+
+  stranger = decide(config, "cart", Shopper { id: none, country: "FR" }).verdict
+  expect stranger.attempts
+    == [Attempt { rule: "trial", outcome: :failed_condition(:country("NZ")) }]
+
+  staff = config.decide("cart", Shopper { is_staff: true }, holds, key_of, _ => 5000).verdict
+  layer = LayerBucket { layer: "pages", bucket: 5000, owner: none }
+  expect staff.attempts == [Attempt { rule: "trial", outcome: :outside_experiment("cart"), layer }]
 }
 
 test "experiments that grow keep their subjects, and never share one" {
