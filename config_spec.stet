@@ -74,7 +74,7 @@ spec fn uses_experiment<Value: Owned, Condition: Owned>(
 }
 
 // Whether this is the right verdict for the flag of that name, given the verdicts in `upstream`.
-spec fn Config.calls_for<Value: Owned + Equal, Condition: Owned>(
+internal spec fn Config.calls_for<Value: Owned + Equal, Condition: Owned>(
   self,
   name: Str,
   verdict: Verdict<Value, Condition>,

@@ -106,8 +106,8 @@ pub fn widening_drops_nobody(
   config.widen(flag, rule, percent)
 }
 
-// A subject that got its value from a rule still does after that rule's rollout widens. This leaves
-// out a prerequisite that stops being met. That can't happen without a circle, but is only tested.
+// After a widening, a subject gets the flag's value from the widened rule, or else just as it did.
+// So whoever got it from that rule still does.
 pub fn widening_keeps_the_decision(
   edit config: Config<Int, Int>,
   flag: Str,
@@ -118,12 +118,82 @@ pub fn widening_keeps_the_decision(
 ) -> Bool {
   claim if succeeds { result }
 
-  before = decide(config, flag, context, hooks).verdict
+  spec narrow = config
+  before = decide(config, flag, context, hooks)
   config.widen(flag, rule, percent)
-  after = decide(config, flag, context, hooks).verdict
-  before.reason != :rule(rule)
-    or after.reason == :rule(rule)
-    or after.reason is :unmet_prerequisite(_)
+  after = decide(config, flag, context, hooks)
+
+  prove has_right_upstream(before, narrow, context, hooks)
+  prove has_right_upstream(after, config, context, hooks)
+
+  // The flag's prerequisites come before it, so the widening can't reach them.
+  prove not before.upstream.has(flag)
+  prove every name, _ in before.upstream {
+    identical(narrow.flags.get(name), config.flags.get(name))
+  }
+
+  prove every name, was in before.upstream {
+    if after.upstream.get(name) is some(now) { now.value == was.value }
+  } by {
+    same_flags_give_same_value(narrow, before, config, after, name, context, hooks)
+  }
+
+  prove identical(narrow.flags[flag].prerequisites, config.flags[flag].prerequisites)
+  prove after.verdict.prerequisites == before.verdict.prerequisites
+  prove config.flags[flag].is_same_but_for_percent(narrow.flags[flag], rule)
+
+  if after.verdict.reason == before.verdict.reason {
+    after.value() == before.value()
+  } else {
+    after.verdict.reason == :rule(rule)
+  }
+}
+
+// Two decisions agree on a flag that both depend on, if their configurations agree on all that the
+// first depends on.
+proof fn same_flags_give_same_value(
+  config: Config<Int, Int>,
+  decision: Decision<Int, Int>,
+  other_config: Config<Int, Int>,
+  other: Decision<Int, Int>,
+  flag: Str,
+  context: Int,
+  hooks: Hooks,
+) {
+  require has_right_upstream(decision, config, context, hooks)
+  require has_right_upstream(other, other_config, context, hooks)
+  require identical(config.layers, other_config.layers)
+  require every name, _ in decision.upstream {
+    identical(config.flags.get(name), other_config.flags.get(name))
+  }
+
+  require decision.upstream.has(flag) and other.upstream.has(flag)
+  decreases config.flags.position(flag) else 0
+  claim decision.upstream[flag].value == other.upstream[flag].value
+
+  prove every each in config.flags[flag].prerequisites {
+    decision.upstream.get(each.flag)?.value == other.upstream.get(each.flag)?.value
+  } by {
+    same_flags_give_same_value(config, decision, other_config, other, each.flag, context, hooks)
+  }
+}
+
+spec fn has_right_upstream(
+  decision: Decision<Int, Int>,
+  config: Config<Int, Int>,
+  context: Int,
+  hooks: Hooks,
+) -> Bool {
+  every name, verdict in decision.upstream {
+    config.calls_for(
+      name,
+      verdict,
+      decision.upstream,
+      hooks.key_of(context),
+      condition => hooks.holds(condition, context),
+      bytes => hooks.hash(bytes),
+    )
+  }
 }
 
 // Whoever was in any experiment of any layer is still in it after one grows.

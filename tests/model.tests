@@ -171,3 +171,21 @@ test "a subject keeps its rule when that rule's rollout widens" (
     expect decide(wider, name, person).verdict.reason == :rule(rule)
   }
 }
+
+test "widening any rule can only move a subject to that rule" (
+  drawn: [FlagPlan; 4],
+  person: Person,
+) {
+  config = build(without_circles(drawn))
+  for name in Name.all {
+    before = decide(config, name, person)
+    for rule in config.flags[name.name].rules.filter(each => each.rollout is not none) {
+      var wider = copy config
+      wider.widen(name.name, rule.name, 100)
+      after = decide(wider, name, person)
+      expect after.upstream == before.upstream
+      expect after.verdict.reason == :rule(rule.name)
+        or (after.value(), after.verdict.reason) == (before.value(), before.verdict.reason)
+    }
+  }
+}
