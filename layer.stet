@@ -1,5 +1,5 @@
 // A layer's buckets, and the experiments that hold them.
-part saved_layer
+part saved_layer, proofs/loading
 
 import ./buckets { Bucket, BucketCount, Percent, bucket_count, buckets_in, percent_of }
 import ./errors { LayerError }

@@ -1,4 +1,5 @@
 // Rules about several calls. This file is only here for its proofs, and users can't import it.
+import ./buckets { bucket_count }
 import ./featureflags { Config, Decision, Experiment, Flag, Layer, Percent }
 import ./prerequisites { next_around }
 
@@ -237,4 +238,13 @@ pub fn nobody_is_in_two_experiments(
   first = experiment_entered(config, flags.0, contexts.0, hooks) else return true
   second = experiment_entered(config, flags.1, contexts.1, hooks) else return true
   first.layer != second.layer or first.name == second.name
+}
+
+// A layer's saved form is always accepted, and gives back the same layer, bucket for bucket.
+pub proof fn saved_layer_comes_back(layer: Layer) {
+  claim Layer.from_stand_in(layer.stand_in()) is some(loaded)
+    and loaded.name == layer.name
+    and loaded.salt == layer.salt
+    and loaded.experiments.keys() == layer.experiments.keys()
+    and every bucket in 0..bucket_count { loaded.owner(bucket) == layer.owner(bucket) }
 }

@@ -11,9 +11,22 @@ pub Layer is StandIn {
   rejection = "must list each bucket at most once"
 
   fn stand_in(self) -> SavedLayer {
+    claim never panics
+    claim @is_saved_as(result) and lists_no_bucket_twice(result.experiments)
+
     var experiments = Map<Text, List<Span>>()
     for name in @experiments { experiments[name] = [] }
     for bucket in 0..bucket_count {
+      invariant experiments.keys() == @experiments.keys()
+      invariant every _, listed in experiments {
+        every span in listed { span.last < bucket }
+      }
+
+      invariant every _, listed in experiments { are_apart(listed) }
+      invariant every name, listed in experiments {
+        every done in 0..bucket { covers(listed, done) == (@owner(done) == name) }
+      }
+
       edit spans = experiments[@owner(bucket) else continue]
       if edit spans.last() is some(span) and span.last == bucket - 1 {
         span.last = bucket
@@ -26,18 +39,84 @@ pub Layer is StandIn {
   }
 
   fn from_stand_in(take saved: SavedLayer) -> Layer? {
+    claim (result is not none) == lists_no_bucket_twice((old saved).experiments)
+    claim if result is some(loaded) { loaded.is_saved_as(old saved) }
+
     var layer = Layer.new(saved.name, saved.salt)
     for experiment, spans in saved.experiments {
+      invariant layer.experiments.keys()
+        == saved.experiments.keys()[..saved.experiments.size - _rest.size()]
+      invariant every done in layer.experiments { layer.has_loaded(done, saved) }
+
+      spec loaded = layer
       layer.experiments.add(experiment)
       name = Frozen<Text>.of(experiment)
-      for span in spans {
+      for at, span in spans {
+        invariant are_apart(spans[..at])
+        invariant every each in 0..bucket_count {
+          layer.took_if(covers(spans[..at], each), each, experiment, loaded)
+        }
+
         for bucket in span.first..=span.last {
+          invariant every each in 0..bucket_count {
+            layer.took_if(
+              covers(spans[..at], each) or span.first <= each < bucket,
+              each,
+              experiment,
+              loaded,
+            )
+          }
+
+          invariant every each in span.first..bucket { not covers(spans[..at], each) }
+
+          prove if covers(spans[..at], bucket) { not are_apart(spans) }
+          prove covers(spans, bucket)
+          prove if loaded.owner(bucket) is some(other) {
+            other != experiment
+              and saved.experiments.get(other) is some(others)
+              and covers(others, bucket)
+          }
+
           if layer.owners[bucket] is not none { return none }
           layer.owners[bucket] = name
         }
+
+        proof uncovered_span_is_apart(spans, at)
       }
     }
 
     layer
+  }
+}
+
+// The two have the same name, salt and experiments, and each experiment has the same buckets.
+spec fn Layer.is_saved_as(self, saved: SavedLayer) -> Bool {
+  @name == saved.name
+    and @salt == saved.salt
+    and @experiments.keys() == saved.experiments.keys()
+    and every name, spans in saved.experiments {
+      every bucket in 0..bucket_count { covers(spans, bucket) == (@owner(bucket) == name) }
+    }
+}
+
+spec fn lists_no_bucket_twice(experiments: Map<Text, List<Span>>) -> Bool {
+  every name, spans in experiments {
+    are_apart(spans) and every other, others in experiments {
+      other == name or every bucket in 0..bucket_count {
+        not (covers(spans, bucket) and covers(others, bucket))
+      }
+    }
+  }
+}
+
+spec fn covers(spans: [Span], bucket: Int) -> Bool {
+  any span in spans { span.first <= bucket <= span.last }
+}
+
+spec fn are_apart(spans: [Span]) -> Bool {
+  every at, span in spans {
+    every earlier in 0..at {
+      spans[earlier].last < span.first or span.last < spans[earlier].first
+    }
   }
 }

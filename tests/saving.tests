@@ -69,7 +69,8 @@ test "the saved form keeps the buckets that each experiment grew into" {
 
 test "a damaged file is refused" {
   (good, bad) = each(
-    (`"first":4000`, `"first":3999`),  // Two experiments share a bucket.
+    (`"first":4000`, `"first":3999`),                        // Two experiments share a bucket.
+    (`"first":4000,"last":4499`, `"first":999,"last":999`),  // One lists a bucket twice.
     (`"last":4499`, `"last":10000`),
     (`"last":4499`, `"last":3`),
     (`"c":[]`, `"a":[]`),
@@ -112,6 +113,20 @@ test "any layer reads back the same" (steps: List<(Name, Percent?)>) {
   }
 
   expect ShopConfig.from_json(ShopConfig.build([], [layer]).to_json()).layers["pages"] == layer
+}
+
+test "single buckets, gaps and both ends of a layer are loaded and saved, in any order" {
+  config = ShopConfig.from_json(`
+    {"flags": [], "layers": [{"name": "pages", "salt": " Été ", "experiments": {
+      "A": [{"first": 9999, "last": 9999}, {"first": 2, "last": 2}, {"first": 0, "last": 0}],
+      "a": [{"first": 3, "last": 3}, {"first": 4, "last": 9997}]
+    }}]}
+    `)
+
+  layer = config.layers["pages"]
+  owners = [0, 1, 2, 3, 4, 9997, 9998, 9999].map(bucket => layer.owner(bucket) else "-")
+  expect owners.join("") == "A-Aaaa-A" and layer.salt == " Été "
+  expect ShopConfig.from_json(config.to_json()) == config
 }
 
 type Nested = model(Text) | any_of(List<Nested>)
