@@ -135,3 +135,24 @@ spec fn Config.is_same_but_for_percent(
           or (@flags.key_at(at) == flag and now.is_same_but_for_percent(was, rule)))
     }
 }
+
+// The two have the same layers, and the same flags apart from what values and conditions hold.
+spec fn Config.is_saved_as(self, saved: SavedConfig) -> Bool {
+  has_its_layers = every layer in saved.layers {
+    @layers.get(layer.name) is some(own) and identical(own, layer)
+  }
+
+  has_its_flags = every flag in saved.flags {
+    @flags.get(flag.name) is some(own) and has_same_targeting(own, flag)
+  }
+
+  has_no_other_layer = every name, _ in @layers {
+    any layer in saved.layers { layer.name == name }
+  }
+
+  has_no_other_flag = every name, _ in @flags {
+    any flag in saved.flags { flag.name == name }
+  }
+
+  has_its_layers and has_its_flags and has_no_other_layer and has_no_other_flag
+}

@@ -14,7 +14,7 @@ import ./decision
 import ./errors
 import ./flag as flags
 import ./layer as layers
-import ./saved_config { SavedConfig, from_saved, to_saved }
+import ./saved_config { SavedConfig, from_saved, has_same_targeting, to_saved }
 import ./prerequisites { in_dependency_order, is_in_dependency_order, next_around, upstream_of }
 
 pub type Flag<Value: Owned, Condition: Owned> = flags.Flag<Value, Condition>
@@ -249,8 +249,15 @@ pub fn Config.grow(edit self, layer: Str, experiment: Str, percent: Percent) fai
 // experiment grows, since a layer that's made again from percentages may give out other buckets.
 pub fn Config.to_json<Value: Owned + Copy + Json, Condition: Owned + Copy + Json>(self) -> Text
     fails TooDeep {
-  saved = SavedConfig { flags: @flags.map((_, flag) => to_saved(flag)), layers: @layers.values() }
-  json.pretty(json.encode(saved))
+  json.pretty(json.encode(@saved_form()))
+}
+
+fn Config.saved_form<Value: Owned + Copy + Json, Condition: Owned + Copy + Json>(
+  self,
+) -> SavedConfig fails TooDeep {
+  claim if succeeds { @is_saved_as(result) }
+
+  SavedConfig { flags: @flags.map((_, flag) => to_saved(flag)), layers: @layers.values() }
 }
 
 // Reads a configuration, and checks it as `build` does. An unknown field is refused, since a rule
@@ -258,7 +265,14 @@ pub fn Config.to_json<Value: Owned + Copy + Json, Condition: Owned + Copy + Json
 pub fn Config.from_json<Value: Owned + Copy + Json, Condition: Owned + Copy + Json>(
   text: Str,
 ) -> Config<Value, Condition> fails ConfigError | json.Error {
-  saved = json.decode_strict<SavedConfig>(text)
+  Config<Value, Condition>.from_saved_form(json.decode_strict<SavedConfig>(text))
+}
+
+fn Config.from_saved_form<Value: Owned + Copy + Json, Condition: Owned + Copy + Json>(
+  saved: SavedConfig,
+) -> Config<Value, Condition> fails ConfigError | json.Error {
+  claim if succeeds { result.is_saved_as(saved) }
+
   flags = saved.flags.map(flag => from_saved<Value, Condition>(flag))
   Config<Value, Condition>.build(flags, saved.layers)
 }

@@ -13,12 +13,16 @@ pub SavedConfig is Json { is_saved = true }
 internal fn to_saved<Value: Owned + Json, Condition: Owned + Json>(
   flag: Flag<Value, Condition>,
 ) -> Flag<RawJson, RawJson> fails TooDeep {
+  claim if succeeds { has_same_targeting(result, flag) }
+
   convert(flag, value => to_raw(value), condition => to_raw(condition))
 }
 
 internal fn from_saved<Value: Owned + Json, Condition: Owned + Json>(
   flag: Flag<RawJson, RawJson>,
 ) -> Flag<Value, Condition> fails json.Error {
+  claim if succeeds { has_same_targeting(result, flag) }
+
   convert(flag, raw => from_raw<Value>(raw, flag.name), raw => from_raw<Condition>(raw, flag.name))
 }
 
@@ -39,6 +43,8 @@ fn convert<Value: Owned, Condition: Owned, NewValue: Owned, NewCondition: Owned,
   new_value: fn(Value) -> NewValue fails E,
   new_condition: fn(Condition) -> NewCondition fails E,
 ) -> Flag<NewValue, NewCondition> fails E {
+  claim if succeeds { has_same_targeting(result, flag) }
+
   Flag {
     name: flag.name,
     default: new_value(flag.default),
@@ -52,5 +58,23 @@ fn convert<Value: Owned, Condition: Owned, NewValue: Owned, NewCondition: Owned,
       experiment: rule.experiment,
       rollout: rule.rollout,
     }),
+  }
+}
+
+// Two flags are the same, apart from what their values and conditions hold.
+internal spec fn has_same_targeting<Value: Owned, Condition: Owned, NewValue: Owned, NewCondition: Owned>(
+  new: Flag<NewValue, NewCondition>,
+  flag: Flag<Value, Condition>,
+) -> Bool {
+  if new.prerequisites.size != flag.prerequisites.size or new.rules.size != flag.rules.size {
+    return false
+  }
+
+  needs_the_same = every at, each in flag.prerequisites { new.prerequisites[at].flag == each.flag }
+  new.name == flag.name and needs_the_same and every at, rule in flag.rules {
+    new.rules[at].name == rule.name
+      and new.rules[at].when.size == rule.when.size
+      and new.rules[at].experiment == rule.experiment
+      and new.rules[at].rollout == rule.rollout
   }
 }

@@ -189,3 +189,36 @@ test "widening any rule can only move a subject to that rule" (
     }
   }
 }
+
+type Change = widen(Name, Digit, Percent) | grow(Trial, u8)
+type Changes = List<Change> where it.size <= 12
+
+// Says whether the change was accepted. An experiment grows by a number of buckets.
+fn apply(edit config: Config<Int, Trait>, change: Change) -> Bool {
+  {
+    match change {
+      :widen(name, rule, total) => config.widen(name.name, "{rule}", total)
+      :grow(trial, extra) => {
+        share = config.layers["trials"].share(trial.name) else panic("no experiment ends")
+        config.grow("trials", trial.name, Percent.units(share.units + Int(extra)))
+      }
+    }
+  } catch _ {
+    return false
+  }
+
+  true
+}
+
+test "a restart after every change makes no difference" (drawn: [FlagPlan; 4], changes: Changes) {
+  var running = build(without_circles(drawn))
+  var file = running.to_json()
+  for change in changes {
+    var restarted = Config<Int, Trait>.from_json(file)
+    expect apply(edit restarted, change) == apply(edit running, change)
+    expect restarted == running
+    file = restarted.to_json()
+  }
+
+  expect file == running.to_json()
+}
