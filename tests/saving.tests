@@ -142,3 +142,18 @@ test "conditions that nest are saved too" {
   config = Config<Bool, Nested>.build([Flag { name: "update", default: false, rules: [rule] }])
   expect Config<Bool, Nested>.from_json(config.to_json()) == config
 }
+
+test "a condition that's too deep is refused as it's saved, and never after the restart" {
+  var condition = Nested.model("x")
+  for depth in 1..=1000 {
+    condition = :any_of([condition])
+    rule = Rule<Bool, Nested> { name: "old", value: true, when: [condition] }
+    config = Config<Bool, Nested>.build([Flag { name: "update", default: false, rules: [rule] }])
+    file = config.to_json() catch _ {
+      expect depth > 100
+      return
+    }
+
+    expect Config<Bool, Nested>.from_json(file) == config
+  }
+}
