@@ -9,10 +9,12 @@
 1. The same configuration and context always give me the same decision.
 2. I get the value of the first rule that takes me in, provided that every prerequisite is met. Otherwise I get the default.
 3. Every decision tells me the prerequisites, rule and bucket that were really behind it.
-4. Widening a rollout drops nobody who was in it.
+4. Widening a rollout drops nobody who was in it, and changes nothing in the configuration but that percentage.
 5. Nobody is in two experiments of one layer.
 6. An experiment grows only into free buckets. A request for more than remain is refused, and changes nothing.
-7. A configuration with a missing or circular prerequisite can't be built.
+7. A configuration with a missing or circular prerequisite can't be built, and a sound one is never refused.
+8. Adding, growing or removing an experiment moves nobody in or out of another.
+9. All of this lasts across a restart: a configuration that's saved and loaded is the same one.
 
 ## Other rules that a user would notice
 - A prerequisite is met by the other flag's value, even if that's its default. Every prerequisite is decided and reported, and the reason names the first that's unmet.
@@ -23,3 +25,4 @@
 - Asking for the percentage that a rollout or an experiment already has succeeds, and changes nothing.
 - A configuration keeps and saves its flags with each after its prerequisites, which may not be the order given.
 - Loading refuses an unknown field, and a bucket that's listed twice.
+- Saving refuses a value or a condition that's nested too deeply to be loaded.
