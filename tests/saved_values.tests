@@ -23,3 +23,26 @@ test "a prerequisite on a JSON value is still met after a restart" {
   expect value_of(config, "api") == "true"
   expect value_of(Config<RawJson, Int>.from_json(config.to_json()), "api") == "true"
 }
+
+// A flag that has `value` in every place where one can go, and another that needs it.
+fn everywhere<T: Owned + Copy>(value: T) -> Config<T, T> {
+  Config<T, T>.build([
+    Flag { name: "limits", default: value },
+    Flag {
+      name: "api",
+      default: value,
+      prerequisites: [Prerequisite { flag: "limits", value }],
+      rules: [Rule { name: "some", when: [value], value }],
+    },
+  ])
+}
+
+test "any JSON comes back the same from every place, however the file is laid out" (
+  sample: json.Sample,
+) {
+  config = everywhere(json.encode_raw(sample.tree()))
+  file = config.to_json()
+  for layout in [file, raw(file).json(), json.pretty(raw(file).json(), "\t")] {
+    expect Config<RawJson, RawJson>.from_json(layout) == config
+  }
+}
