@@ -31,7 +31,8 @@ fn to_raw<T: Json>(value: T) -> RawJson fails TooDeep {
 }
 
 fn from_raw<T: Owned + Json>(raw: RawJson, flag: Str) -> T fails json.Error {
-  json.decode_strict<T>(raw.text()) catch e {
+  // This drops the file's whitespace, which a RawJson would keep, and then differ from its equals.
+  json.decode_strict<T>(raw.json()) catch e {
     // The error's own position is within this one value, which wouldn't help to find it in a file.
     fail json.Error { ..e, path: "flags.{flag}", offset: none }
   }
