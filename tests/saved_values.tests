@@ -46,3 +46,16 @@ test "any JSON comes back the same from every place, however the file is laid ou
     expect Config<RawJson, RawJson>.from_json(layout) == config
   }
 }
+
+data Limits is Json { rate: Int, burst: Int = 0 }
+
+// What an operator is told about a file, if it's refused.
+fn complaint(file: Str) -> Text? {
+  _ = Config<Limits, Limits>.from_json(file) catch e { return "{e}" }
+  none
+}
+
+test "a value that lacks a field is reported with its flag and that field" {
+  expect complaint(`{"flags":[{"name":"api","default":{}}]}`)
+    == `"flags.api": has a value that can't be read: "rate": is needed`
+}
