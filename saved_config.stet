@@ -23,18 +23,27 @@ internal fn from_saved<Value: Owned + Json, Condition: Owned + Json>(
 ) -> Flag<Value, Condition> fails json.Error {
   claim if succeeds { has_same_targeting(result, flag) }
 
-  convert(flag, raw => from_raw<Value>(raw, flag.name), raw => from_raw<Condition>(raw, flag.name))
+  convert(
+    flag,
+    raw => from_raw<Value>(raw, flag.name, "value"),
+    raw => from_raw<Condition>(raw, flag.name, "condition"),
+  )
 }
 
 fn to_raw<T: Json>(value: T) -> RawJson fails TooDeep {
   RawJson.read_json(json.encode_deep(value)) else panic("what was just written is JSON")
 }
 
-fn from_raw<T: Owned + Json>(raw: RawJson, flag: Str) -> T fails json.Error {
+// Reads a value or a condition, as `kind` says, of the flag that's named.
+fn from_raw<T: Owned + Json>(raw: RawJson, flag: Str, kind: Str) -> T fails json.Error {
   // This drops the file's whitespace, which a RawJson would keep, and then differ from its equals.
   json.decode_strict<T>(raw.json()) catch e {
     // The error's own position is within this one value, which wouldn't help to find it in a file.
-    fail json.Error { ..e, path: "flags.{flag}", offset: none }
+    fail json.Error {
+      path: "flags.{flag}",
+      reason: "has a {kind} that can't be read: {e}",
+      cause: e.cause,
+    }.with_logged_path("flags.{flag}")
   }
 }
 

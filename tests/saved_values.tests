@@ -63,19 +63,20 @@ test "a value that lacks a field is reported with its flag and that field" {
 test "whatever is wrong with a value or a condition, the flag and the fault are both printed" (
   sample: json.Sample,
 ) {
-  bad = each(json.encode(sample.tree()), `{}`, `{"rate":"x"}`, `{"rate":1,"brust":2}`)
+  tried =
+    each(json.encode(sample.tree()), `{}`, `{"rate":"x"}`, `{"rate":1,"brust":2}`, `{"rate":2}`)
   (kind, place) = each(
-    ("value", `"default":BAD`),
-    ("value", `"default":GOOD,"prerequisites":[{"flag":"limits","value":BAD}]`),
-    ("value", `"default":GOOD,"rules":[{"name":"some","value":BAD}]`),
-    ("condition", `"default":GOOD,"rules":[{"name":"some","value":GOOD,"when":[GOOD,BAD]}]`),
+    ("value", `"default":TRIED`),
+    ("value", `"default":GOOD,"prerequisites":[{"flag":"limits","value":TRIED}]`),
+    ("value", `"default":GOOD,"rules":[{"name":"some","value":TRIED}]`),
+    ("condition", `"default":GOOD,"rules":[{"name":"some","value":GOOD,"when":[GOOD,TRIED]}]`),
   )
 
   file = `{"flags":[{"name":"limits","default":GOOD},{"name":"api",PLACE}]}`
     .replace("PLACE", place)
     .replace("GOOD", `{"rate":1}`)
-    .replace("BAD", bad)
-  _ = json.decode_strict<Limits>(bad) catch fault {
+    .replace("TRIED", tried)
+  _ = json.decode_strict<Limits>(tried) catch fault {
     expect complaint(file) == "\"flags.api\": has a {kind} that can't be read: {fault}"
     return
   }
