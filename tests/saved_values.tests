@@ -1,6 +1,6 @@
 // The user's own values and conditions, on their way to a file and back.
 import featureflags { Config, Flag, Prerequisite, Rule }
-import json { Json, RawJson }
+import json { Json, RawJson, Tree }
 
 fn raw(text: Str) -> RawJson { RawJson.read_json(text) else panic("a test's JSON is valid") }
 
@@ -82,4 +82,15 @@ test "whatever is wrong with a value or a condition, the flag and the fault are 
   }
 
   expect complaint(file) is none
+}
+
+fn nested(take tree: Tree, depth: Int) -> Tree {
+  var deep = tree
+  for _ in 0..depth { deep = :list([deep]) }
+  deep
+}
+
+test "a value that's too deep to load, or that repeats a name, is refused as it's saved" {
+  expect everywhere(nested(:null, 101)).to_json() fails
+  expect everywhere(raw(`{"rate":1,"rate":2}`)).to_json() fails
 }
