@@ -94,3 +94,44 @@ test "a value that's too deep to load, or that repeats a name, is refused as it'
   expect everywhere(nested(:null, 101)).to_json() fails
   expect everywhere(raw(`{"rate":1,"rate":2}`)).to_json() fails
 }
+
+fn expect_saved_only_if_it_loads<T: Owned + Copy + Equal + Json>(value: T) {
+  is_readable = {
+    _ = json.decode_strict<T>(json.encode_deep(value))
+    true
+  } catch _ {
+    false
+  }
+
+  rule = Rule<Int, T> { name: "some", when: [value], value: 1 }
+  as_condition = Config<Int, T>.build([Flag { name: "api", default: 0, rules: [rule] }])
+  as_value = Config<T, Int>.build([Flag { name: "api", default: value }])
+  expect_loads_or_is_refused(as_condition, is_readable)
+  expect_loads_or_is_refused(as_value, is_readable)
+}
+
+fn expect_loads_or_is_refused<Value: Owned + Copy + Equal + Json, Condition: Owned + Copy + Equal + Json>(
+  config: Config<Value, Condition>,
+  is_readable: Bool,
+) {
+  file = config.to_json() catch _ {
+    expect not is_readable
+    return
+  }
+
+  expect Config<Value, Condition>.from_json(file) == config
+}
+
+type Depth = Int where 0 <= it <= 120
+
+test "whatever is saved can be loaded, and only what can't be is refused" (
+  sample: json.Sample,
+  depth: Depth,
+  names: (Bool, Bool),
+) {
+  expect_saved_only_if_it_loads(nested(sample.tree(), depth))
+
+  // Half of these repeat a name.
+  object = "\{\"{names.0}\":{json.encode(sample.tree())},\"{names.1}\":0}"
+  expect_saved_only_if_it_loads(raw("[".repeat(depth) + object + "]".repeat(depth)))
+}
