@@ -25,4 +25,4 @@
 - Asking for the percentage that a rollout or an experiment already has succeeds, and changes nothing.
 - A configuration keeps and saves its flags with each after its prerequisites, which may not be the order given.
 - Loading refuses an unknown field, and a bucket that's listed twice.
-- Saving refuses a value or a condition that's nested too deeply to be loaded.
+- Saving refuses a value or a condition that couldn't be loaded, such as one that's nested too deeply, or raw JSON that repeats a name.

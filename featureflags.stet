@@ -247,14 +247,15 @@ pub fn Config.grow(edit self, layer: Str, experiment: Str, percent: Percent) fai
 
 // Writes the flags and layers, with the buckets that each experiment holds. Save this after an
 // experiment grows, since a layer that's made again from percentages may give out other buckets.
+// It refuses a value or a condition that `from_json` couldn't read.
 pub fn Config.to_json<Value: Owned + Copy + Json, Condition: Owned + Copy + Json>(self) -> Text
-    fails TooDeep {
+    fails TooDeep | json.Error {
   json.pretty(json.encode(@saved_form()))
 }
 
 fn Config.saved_form<Value: Owned + Copy + Json, Condition: Owned + Copy + Json>(
   self,
-) -> SavedConfig fails TooDeep {
+) -> SavedConfig fails TooDeep | json.Error {
   claim if succeeds { @is_saved_as(result) }
 
   SavedConfig { flags: @flags.map((_, flag) => to_saved(flag)), layers: @layers.values() }

@@ -12,10 +12,14 @@ pub SavedConfig is Json { is_saved = true }
 
 internal fn to_saved<Value: Owned + Json, Condition: Owned + Json>(
   flag: Flag<Value, Condition>,
-) -> Flag<RawJson, RawJson> fails TooDeep {
+) -> Flag<RawJson, RawJson> fails TooDeep | json.Error {
   claim if succeeds { has_same_targeting(result, flag) }
 
-  convert(flag, value => to_raw(value), condition => to_raw(condition))
+  convert(
+    flag,
+    value => to_raw(value, flag.name, "value"),
+    condition => to_raw(condition, flag.name, "condition"),
+  )
 }
 
 internal fn from_saved<Value: Owned + Json, Condition: Owned + Json>(
@@ -30,8 +34,12 @@ internal fn from_saved<Value: Owned + Json, Condition: Owned + Json>(
   )
 }
 
-fn to_raw<T: Json>(value: T) -> RawJson fails TooDeep {
-  RawJson.read_json(json.encode_deep(value)) else panic("what was just written is JSON")
+fn to_raw<T: Owned + Json>(value: T, flag: Str, kind: Str) -> RawJson fails TooDeep | json.Error {
+  raw = RawJson.read_json(json.encode_deep(value)) else panic("what was just written is JSON")
+
+  // Some types write what their readers refuse, and at the next start it would be too late to tell.
+  _ = from_raw<T>(raw, flag, kind)
+  raw
 }
 
 // Reads a value or a condition, as `kind` says, of the flag that's named.
