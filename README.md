@@ -88,22 +88,23 @@ A `Decision` prints as above, and is also plain data (decision.stet). Its `verdi
 - An experiment is added or grown exactly when the request is valid and there's room. It then has the share that was asked for, and has taken only the lowest free buckets, so nobody leaves any experiment.
 - Removing an experiment frees its buckets, and no others.
 - No change to a layer alters its name or its salt, or adds or drops another experiment, even one at 0%. `config.grow` leaves the flags and the other layers as they were.
-- A refused request changes nothing.
+- A refused request changes nothing, and `widen`, `add`, `grow` and `remove` never panic.
 
 **Building**
 - A configuration holds the flags and layers that it was given, and no others. It has no missing or circular prerequisite, no missing experiment, and no two rules of a flag with one name. That stays true as it widens and grows.
+- `build` refuses two flags or two layers with one name, even the very same one given twice.
 - `build` refuses only for a fault that's really there, and its error names that fault. So it never refuses a sound configuration. Circles are found by Stet's graph package, and that one is real is checked on every call that reports it: `build` would panic on a false one.
 
 **Saving and loading,** up to the records that are written as JSON
 - A layer's record is always accepted, and gives back the same name, salt and experiments, with the same owner for each bucket. Any other record of a layer is refused exactly when it lists a bucket twice.
 - Making a configuration's record, and loading one, keep its layers, and each flag's name, the flags that it needs, and its rules in order, with their names, experiments and rollouts.
 
-Apart from the one that `decide` ends, the proofs cover calls that return, and none covers running out of memory. They're checked with Int values, conditions and contexts, for any three functions that you could pass (proved.stet), and those about a configuration's record with a sample type. They assume the claims of Stet's own packages. The compiler makes sure that your functions have no effects, and the package reads no clock and keeps no hidden state, so the same configuration and context give the same decision.
+Apart from those about ending and panics, the proofs cover calls that return, and none covers running out of memory. They're checked with Int values, conditions and contexts, for any three functions that you could pass (proved.stet), and those about a configuration's record with a sample type. They assume the claims of Stet's own packages. The compiler makes sure that your functions have no effects, and the package reads no clock and keeps no hidden state, so the same configuration and context give the same decision.
 
 ## What's only tested
 - That the JSON text reads back as the records that were written, that your values and conditions come back the same, and that a saved configuration is always accepted. One test restarts after every change, and compares with a configuration that was never saved.
-- That calls other than `decide` end without a panic. `build` does panic on more than 2^30 flags or prerequisites.
-- That `build` refuses the very same flag or layer given twice, and which error `widen`, `add`, `grow` and `remove` give when they refuse.
+- That calls other than `decide` end, and that those not named above don't panic. `build` does panic on more than 2^30 flags or prerequisites.
+- Which error `widen`, `add`, `grow` and `remove` give when they refuse.
 - How close percentages come, and the wording of explanations and errors.
 
 Building and deciding are also compared with a plain model. test/large.stet runs a chain and a circle of 100,000 prerequisites, a layer of 10,000 experiments and a million decisions, in about a second.

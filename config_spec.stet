@@ -1,6 +1,20 @@
 // The terms that Config's claims are written in. Only claims use these definitions.
 part of featureflags
 
+spec fn has_distinct_flags<Value: Owned, Condition: Owned>(
+  flags: [Flag<Value, Condition>],
+) -> Bool {
+  every at, flag in flags {
+    every earlier in 0..at { flags[earlier].name != flag.name }
+  }
+}
+
+spec fn has_distinct_layers(layers: [Layer]) -> Bool {
+  every at, layer in layers {
+    every earlier in 0..at { layers[earlier].name != layer.name }
+  }
+}
+
 spec fn has_distinct_rules<Value: Owned, Condition: Owned>(flag: Flag<Value, Condition>) -> Bool {
   every at, rule in flag.rules {
     every earlier in 0..at { flag.rules[earlier].name != rule.name }

@@ -81,6 +81,8 @@ pub fn Config.build<Value: Owned + Copy, Condition: Owned + Copy>(
     }
   }
 
+  // No name was given twice, even for the very same flag or layer.
+  claim if succeeds { has_distinct_flags(flags) and has_distinct_layers(layers) }
   claim if fails problem { is_fault_in(problem, flags, layers) }
 
   var layers_by_name = Map<Text, Layer>()
@@ -88,6 +90,8 @@ pub fn Config.build<Value: Owned + Copy, Condition: Owned + Copy>(
     invariant every name, _ in layers_by_name {
       any at in 0..done { layers[at].name == name }
     }
+
+    invariant has_distinct_layers(layers[..done])
 
     if layers_by_name.has(layer.name) { fail :duplicate_layer(layer.name) }
     layers_by_name[layer.name] = layer
@@ -98,6 +102,8 @@ pub fn Config.build<Value: Owned + Copy, Condition: Owned + Copy>(
     invariant every name, _ in flags_by_name {
       any at in 0..done { flags[at].name == name }
     }
+
+    invariant has_distinct_flags(flags[..done])
 
     if flags_by_name.has(flag.name) { fail :duplicate_flag(flag.name) }
     check_rules(flag, layers_by_name)
@@ -209,6 +215,7 @@ pub fn Config.decide<Value: Owned + Copy + Equal, Condition: Owned + Copy, Conte
 // Widens a rule's rollout to `percent` in all. Everyone who was in it stays in it. It refuses to
 // narrow one, so to roll back, build a configuration with the lower percentage.
 pub fn Config.widen(edit self, flag: Str, rule: Str, percent: Percent) fails RolloutError {
+  claim never panics
   claim succeeds == ((old self).percent_of(flag, rule) is some(current) and current <= percent)
   claim if fails { identical(self, old self) } else { @percent_of(flag, rule) == percent }
   claim @is_same_but_for_percent(old self, flag, rule)
@@ -222,6 +229,7 @@ pub fn Config.widen(edit self, flag: Str, rule: Str, percent: Percent) fails Rol
 
 // Grows an experiment to `percent` of its layer in all, as `Layer.grow` does.
 pub fn Config.grow(edit self, layer: Str, experiment: Str, percent: Percent) fails LayerError {
+  claim never panics
   claim succeeds
     == (old @layers.get(layer) is some(before) and before.can_grow(experiment, percent))
   claim if fails {
@@ -238,6 +246,7 @@ pub fn Config.grow(edit self, layer: Str, experiment: Str, percent: Percent) fai
   claim if (old self).layers.get(layer) is some(before) {
     @layers.get(layer) is some(after)
       and after.took_only_free_buckets(before, experiment)
+      and after.took_the_lowest_buckets(before)
       and identical(after.experiments, before.experiments)
   }
 

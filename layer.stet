@@ -55,6 +55,7 @@ pub fn Layer.free(self) -> Percent {
 
 // Starts an experiment, with `percent` of the layer.
 pub fn Layer.add(edit self, experiment: Str, percent: Percent) fails LayerError {
+  claim never panics
   claim fails == ((old self).share(experiment) is not none or percent > (old self).free())
   claim if fails { identical(self, old self) } else { @share(experiment) == percent }
   claim @took_only_free_buckets(old self, experiment)
@@ -69,6 +70,7 @@ pub fn Layer.add(edit self, experiment: Str, percent: Percent) fails LayerError 
 
 // Grows an experiment to `percent` of the layer in all. No bucket that's held changes hands.
 pub fn Layer.grow(edit self, experiment: Str, percent: Percent) fails LayerError {
+  claim never panics
   claim succeeds == (old self).can_grow(experiment, percent)
   claim if fails { identical(self, old self) } else { @share(experiment) == percent }
   claim @took_only_free_buckets(old self, experiment)
@@ -85,6 +87,7 @@ pub fn Layer.grow(edit self, experiment: Str, percent: Percent) fails LayerError
 
 // Ends an experiment, and frees its buckets for others.
 pub fn Layer.remove(edit self, experiment: Str) fails LayerError {
+  claim never panics
   claim fails == ((old self).share(experiment) is none)
   claim if fails { identical(self, old self) } else { @share(experiment) is none }
   claim @kept_other_experiments(old self, experiment)
