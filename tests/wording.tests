@@ -60,3 +60,33 @@ test "each other way to miss a rule has its words" {
   )
   expect "{decide(shop_config(), "cart", Shopper { id: none })}".ends_with("the subject has no key")
 }
+
+test "every prerequisite is put into words, and so is every flag behind them" {
+  config = ShopConfig.build([
+    ShopFlag { name: "ledger", default: :classic },
+    ShopFlag {
+      name: "payments",
+      default: :classic,
+      prerequisites: [Prerequisite { flag: "ledger", value: :classic }],
+    },
+    ShopFlag { name: "cart", default: :classic },
+    ShopFlag {
+      name: "wallet",
+      default: :classic,
+      prerequisites: [
+        Prerequisite { flag: "cart", value: :express },
+        Prerequisite { flag: "payments", value: :classic },
+      ],
+    },
+  ])
+
+  expect "{decide(config, "wallet", Shopper {})}" == """
+    wallet is classic by default, as prerequisite cart isn't met
+      prerequisite cart: not met, as it's classic and not express
+      prerequisite payments: met, as it's classic
+    cart is classic by default, as no rule matched
+    payments is classic by default, as no rule matched
+      prerequisite ledger: met, as it's classic
+    ledger is classic by default, as no rule matched
+    """
+}
