@@ -69,10 +69,11 @@ A `Decision` prints as above, and is also plain data (decision.stet). Its `verdi
 
 ## Using it well
 - **Keep keys, salts and the hash fixed.** Changing one reshuffles the subjects. Flags that share a layer need the same kind of key. `key_of` may return none, and that subject is then in no rollout or experiment.
+- **Keep a layer in one Config, and grow it in one place.** A Config has its own copy of each layer. Two copies that grow separately give out the same free buckets, which puts subjects in two experiments. Other servers or devices should load what that one place saves.
 - **Save a layer once it has changed.** An experiment's buckets depend on the order in which things grew, so a layer that's made again from today's percentages may move subjects between experiments.
 - **Percentages go in steps of 0.01,** as there are 10,000 buckets. The share of subjects is approximate, and only as even as your hash.
 - **To split an experiment into two arms,** give it two rules, the first with a 50% rollout as well. Nobody changes arm when it grows.
-- **For flags of several types,** make `Value` a variant, such as `design(Design) | limit(Int)`, or keep a Config for each type.
+- **For flags of several types,** make `Value` a variant, such as `design(Design) | limit(Int)`. A Config for each type works only if they share no layer.
 
 ## What's proved
 **Deciding**

@@ -227,7 +227,8 @@ pub fn Config.widen(edit self, flag: Str, rule: Str, percent: Percent) fails Rol
   rollout.percent = percent
 }
 
-// Grows an experiment to `percent` of its layer in all, as `Layer.grow` does.
+// Grows an experiment to `percent` of its layer in all, as `Layer.grow` does. Any other copy of the
+// layer still takes those buckets to be free, so grow a layer in one configuration only.
 pub fn Config.grow(edit self, layer: Str, experiment: Str, percent: Percent) fails LayerError {
   claim never panics
   claim succeeds
