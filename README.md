@@ -59,7 +59,7 @@ demo/main.stet is a longer program, with a prerequisite and two experiments.
 | `config.decide(flag, context, holds, key_of, hash)` | Returns a `Decision`, or fails if there's no such flag. |
 | `config.widen(flag, rule, percent)` | Widens a rollout to that total. It refuses to narrow one. |
 | `config.grow(layer, experiment, percent)` | Grows an experiment to that total, into free buckets, or refuses. |
-| `config.to_json()`, `Config.from_json(text)` | Saves and loads a configuration, if your two types are `Json`. |
+| `config.to_json()`, `Config.from_json(text)` | Saves and loads a configuration, if your two types are `Json`. Saving refuses a value or a condition that couldn't be loaded. |
 | `Layer.new(name, salt)`, `add`, `grow`, `remove` | Makes a layer, and starts, grows or ends an experiment in it. |
 | `layer.share(experiment)`, `free()`, `owner(bucket)` | Says how a layer is divided. |
 
@@ -71,7 +71,8 @@ A `Decision` prints as above, and is also plain data (decision.stet). Its `verdi
 - **Keep keys, salts and the hash fixed.** Changing one reshuffles the subjects. Flags that share a layer need the same kind of key. `key_of` may return none, and that subject is then in no rollout or experiment.
 - **Keep a layer in one Config, and grow it in one place.** A Config has its own copy of each layer. Two copies that grow separately give out the same free buckets, which puts subjects in two experiments. Other servers or devices should load what that one place saves.
 - **Save a layer once it has changed.** An experiment's buckets depend on the order in which things grew, so a layer that's made again from today's percentages may move subjects between experiments.
-- **Percentages go in steps of 0.01,** as there are 10,000 buckets. The share of subjects is approximate, and only as even as your hash.
+- **Mark your own types as saved,** with `is Json { is_saved = true }`. Otherwise `stet accept` doesn't record them, and nothing warns you that renaming a case makes a saved configuration unreadable. Only what their JSON holds is saved, so a `skip` field or the spaces in a `RawJson` won't come back.
+- **Percentages go in steps of 0.01,** as there are 10,000 buckets. The share of subjects is approximate, and only as even as your hash. A layer takes about 160 KB of memory, however little of it is used.
 - **To split an experiment into two arms,** give it two rules, the first with a 50% rollout as well. Nobody changes arm when it grows.
 - **For flags of several types,** make `Value` a variant, such as `design(Design) | limit(Int)`. A Config for each type works only if they share no layer.
 
@@ -103,7 +104,7 @@ A `Decision` prints as above, and is also plain data (decision.stet). Its `verdi
 Apart from those about ending and panics, the proofs cover calls that return, and none covers running out of memory. They're checked with Int values, conditions and contexts, for any three functions that you could pass (proved.stet), and those about a configuration's record with a sample type. They assume the claims of Stet's own packages. The compiler makes sure that your functions have no effects, and the package reads no clock and keeps no hidden state, so the same configuration and context give the same decision.
 
 ## What's only tested
-- That the JSON text reads back as the records that were written, that your values and conditions come back the same, and that a saved configuration is always accepted. One test restarts after every change, and compares with a configuration that was never saved.
+- That the JSON text reads back as the records that were written, that your values and conditions come back the same, and that a saved configuration is always accepted. That each value and condition can be read back is checked on every call of `to_json`. One test restarts after every change, and compares with a configuration that was never saved.
 - That calls other than `decide` end, and that those not named above don't panic. `build` does panic on more than 2^30 flags or prerequisites.
 - Which error `widen`, `add`, `grow` and `remove` give when they refuse.
 - How close percentages come, and the wording of explanations and errors.
