@@ -103,6 +103,7 @@ pub fn Config.build<Value: Owned + Copy, Condition: Owned + Copy>(
       any at in 0..done { flags[at].name == name }
     }
 
+    // A name that came up before would be in the map, and so would have been refused.
     invariant has_distinct_flags(flags[..done])
 
     if flags_by_name.has(flag.name) { fail :duplicate_flag(flag.name) }
