@@ -77,3 +77,18 @@ pub LayerError is Shown {
     }
   }
 }
+
+// A sum of percentages, which may be over 100.
+pub type Total = Decimal(2)
+
+// Why a split wasn't made, read or changed.
+pub type SplitError = duplicate_arm(Text) | wrong_total(Total)
+
+pub SplitError is Shown {
+  fn text(self) -> Text {
+    match self {
+      :duplicate_arm(name) => "arm {name} would be listed twice"
+      :wrong_total(total) => "the shares add up to {total}%, and not 100%"
+    }
+  }
+}

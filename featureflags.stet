@@ -14,8 +14,11 @@ import ./decision
 import ./errors
 import ./flag as flags
 import ./layer as layers
+import ./split as splits
 import ./saved_config { SavedConfig, from_saved, has_same_targeting, to_saved }
 import ./prerequisites { in_dependency_order, is_in_dependency_order, next_around, upstream_of }
+
+pub type Total = errors.Total
 
 pub type Flag<Value: Owned, Condition: Owned> = flags.Flag<Value, Condition>
 pub type Rule<Value: Owned, Condition: Owned> = flags.Rule<Value, Condition>
@@ -23,6 +26,8 @@ pub type Prerequisite<Value: Owned> = flags.Prerequisite<Value>
 pub type Rollout = flags.Rollout
 pub type Experiment = flags.Experiment
 pub type Layer = layers.Layer
+pub type Split<Value: Owned> = splits.Split<Value>
+pub type Arm<Value: Owned> = splits.Arm<Value>
 pub type Percent = buckets.Percent
 
 pub type Decision<Value: Owned, Condition: Owned> = decision.Decision<Value, Condition>
@@ -38,6 +43,7 @@ pub type Bucket = buckets.Bucket
 pub type ConfigError = errors.ConfigError
 pub type LayerError = errors.LayerError
 pub type RolloutError = errors.RolloutError
+pub type SplitError = errors.SplitError
 pub type UnknownFlag = errors.UnknownFlag
 
 // Flags and layers that have been checked, and are ready to be decided.
