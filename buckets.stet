@@ -5,6 +5,9 @@ pub const bucket_count = 10_000
 pub type Bucket = Int where 0 <= it < bucket_count
 pub type BucketCount = Int where 0 <= it <= bucket_count
 
+// The buckets from `first` to `last`, including both.
+pub data Span { first: Bucket, last: Bucket } where first <= last
+
 // Each hundredth of a percent is one bucket, so nothing is rounded.
 pub type Percent = Decimal(2) where 0 <= it <= 100
 

@@ -1,5 +1,5 @@
 // Which arm of a split holds each bucket. An arm is known here by its position in the split.
-import ./buckets { Bucket, BucketCount, bucket_count }
+import ./buckets { Bucket, BucketCount, Span, bucket_count }
 
 // The buckets that follow those of the run before, up to and including `last`.
 data Run { last: Bucket, arm: Size }
@@ -26,6 +26,40 @@ internal fn Division.of(owners: [Size]) -> Division {
 
 internal fn Division.owner(self, bucket: Bucket) -> Size {
   @runs[@runs.partition_point(run => run.last < bucket)].arm
+}
+
+// The buckets that each arm holds, from the lowest up.
+internal fn Division.spans(self, arm_count: Size) -> List<List<Span>> {
+  var spans = List.filled(arm_count, List<Span>())
+  for at, run in @runs {
+    first = if at == 0 { 0 } else { @runs[at - 1].last + 1 }
+    spans[run.arm].push(Span { first, last: run.last })
+  }
+
+  spans
+}
+
+// Each bucket's owner, given each arm's buckets. It's none if a bucket is left out or listed twice.
+internal fn owners_from(spans: [List<Span>]) -> List<Size>? {
+  var owners = List<Size>.filled(bucket_count, 0), is_listed = List.filled(bucket_count, false)
+  for arm, held in spans {
+    for span in held {
+      for bucket in span.first..=span.last {
+        if is_listed[bucket] { return none }
+        is_listed[bucket] = true
+        owners[bucket] = arm
+      }
+    }
+  }
+
+  if is_listed.has(false) { none } else { owners }
+}
+
+// How many buckets each arm holds.
+internal fn tally(owners: [Size], arm_count: Size) -> List<BucketCount> {
+  var counts = List<BucketCount>.filled(arm_count, 0)
+  for arm in owners { counts[arm] += 1 }
+  counts
 }
 
 // Lists each arm as many times as its count says, in the arms' order.

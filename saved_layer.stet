@@ -4,9 +4,6 @@ part of layer
 
 pub data SavedLayer { name: Text, salt: Text, experiments: Map<Text, List<Span>> }
 
-// The buckets from `first` to `last`, including both.
-pub data Span { first: Bucket, last: Bucket } where first <= last
-
 pub Layer is StandIn {
   rejection = "must list each bucket at most once"
 

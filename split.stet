@@ -1,6 +1,8 @@
 // A split's arms, and the buckets that they hold.
-import ./buckets { Bucket, Percent, bucket_count, buckets_in }
-import ./division { Division, lay_out }
+part saved_split
+
+import ./buckets { Bucket, Percent, Span, bucket_count, buckets_in, percent_of }
+import ./division { Division, lay_out, owners_from, tally }
 import ./errors { SplitError, Total }
 
 pub data Arm<Value: Owned> { name: Text, value: Value, share: Percent }
