@@ -14,8 +14,9 @@ pub type Percent = Decimal(2) where 0 <= it <= 100
 internal fn buckets_in(percent: Percent) -> BucketCount { percent.units }
 internal fn percent_of(count: BucketCount) -> Percent { Percent.units(count) }
 
-// This is hashed too, so that a rollout and a layer are independent even if they have one salt.
-internal type Purpose = rollout | layer
+// This is hashed too, so that a rollout, a layer and a split are independent even if they have one
+// salt.
+internal type Purpose = rollout | layer | split
 
 // Changing what's hashed would move every subject of every user to another bucket. The salt's size
 // is there so that salt "a:b" with key "c" differs from salt "a" with key "b:c".
@@ -30,6 +31,7 @@ spec fn bytes_to_hash(purpose: Purpose, salt: Str, key: Str) -> [u8] {
   prefix = match purpose {
     :rollout => "rollout:".bytes
     :layer => "layer:".bytes
+    :split => "split:".bytes
   }
 
   prefix + signed_decimal(salt.bytes.size) + [':'] + salt.bytes + [':'] + key.bytes

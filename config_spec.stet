@@ -49,6 +49,12 @@ spec fn is_fault_in<Value: Owned, Condition: Owned>(
     :duplicate_rule(name, rule) => any flag in flags {
       flag.name == name and repeats_rule(flag, rule)
     }
+    :no_value_or_split(name, rule) => any flag in flags {
+      flag.name == name and has_rule_giving(flag, rule, 0)
+    }
+    :value_and_split(name, rule) => any flag in flags {
+      flag.name == name and has_rule_giving(flag, rule, 2)
+    }
     :missing_experiment(name, layer, experiment) => {
       is_used = any flag in flags {
         flag.name == name and uses_experiment(flag, layer, experiment)
@@ -75,6 +81,14 @@ spec fn repeats_rule<Value: Owned, Condition: Owned>(
   any at, rule in flag.rules {
     rule.name == name and any earlier in 0..at { flag.rules[earlier].name == name }
   }
+}
+
+spec fn has_rule_giving<Value: Owned, Condition: Owned>(
+  flag: Flag<Value, Condition>,
+  name: Str,
+  count: Int,
+) -> Bool {
+  any rule in flag.rules { rule.name == name and rule.value_and_split_count() == count }
 }
 
 spec fn uses_experiment<Value: Owned, Condition: Owned>(

@@ -43,6 +43,7 @@ pub data Attempt<Condition: Owned> {
   // Each of these is none if the rule has no such part, or the subject didn't get as far as it.
   layer: LayerBucket? = none,
   rollout: RolloutBucket? = none,
+  split: SplitBucket? = none,
 }
 
 // That a rule matched, or else the first thing that kept the subject out of it.
@@ -58,3 +59,6 @@ pub data LayerBucket { layer: Text, bucket: Bucket, owner: Text? }
 
 // The subject's bucket, and how wide the rollout was. One of 25% has buckets 0 to 2499.
 pub data RolloutBucket { bucket: Bucket, percent: Percent }
+
+// The subject's bucket in a split, and the arm that held it.
+pub data SplitBucket { bucket: Bucket, arm: Text }

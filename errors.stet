@@ -6,6 +6,8 @@ pub type ConfigError =
   | duplicate_flag(Text)
   | duplicate_layer(Text)
   | duplicate_rule(flag: Text, rule: Text)
+  | no_value_or_split(flag: Text, rule: Text)
+  | value_and_split(flag: Text, rule: Text)
   | missing_experiment(flag: Text, layer: Text, experiment: Text)
   | missing_prerequisite(flag: Text, prerequisite: Text)
   // Each of these flags needs the next, and the last needs the first.
@@ -17,6 +19,8 @@ pub ConfigError is Shown {
       :duplicate_flag(flag) => "two flags are named {flag}"
       :duplicate_layer(layer) => "two layers are named {layer}"
       :duplicate_rule(flag, rule) => "flag {flag} has two rules named {rule}"
+      :no_value_or_split(flag, rule) => "rule {rule} of flag {flag} has neither a value nor a split"
+      :value_and_split(flag, rule) => "rule {rule} of flag {flag} has both a value and a split"
       :missing_experiment(flag, layer, experiment) => {
         "flag {flag} uses experiment {experiment} of layer {layer}, but there's no such experiment"
       }

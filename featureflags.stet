@@ -38,6 +38,7 @@ pub type Attempt<Condition: Owned> = decision.Attempt<Condition>
 pub type Outcome<Condition: Owned> = decision.Outcome<Condition>
 pub type LayerBucket = decision.LayerBucket
 pub type RolloutBucket = decision.RolloutBucket
+pub type SplitBucket = decision.SplitBucket
 pub type Bucket = buckets.Bucket
 
 pub type ConfigError = errors.ConfigError
@@ -131,6 +132,8 @@ fn check_rules<Value: Owned, Condition: Owned>(
   claim if fails problem {
     match problem {
       :duplicate_rule(name, rule) => name == flag.name and repeats_rule(flag, rule)
+      :no_value_or_split(name, rule) => name == flag.name and has_rule_giving(flag, rule, 0)
+      :value_and_split(name, rule) => name == flag.name and has_rule_giving(flag, rule, 2)
       :missing_experiment(name, layer, experiment) => name == flag.name
         and uses_experiment(flag, layer, experiment)
         and not (layers.get(layer) is some(found) and found.experiments.has(experiment))
@@ -146,6 +149,12 @@ fn check_rules<Value: Owned, Condition: Owned>(
 
     // A decision names its rule, so two rules with one name would make it ambiguous.
     if not names.add(rule.name) { fail :duplicate_rule(flag.name, rule.name) }
+
+    match (rule.value, rule.split) {
+      (none, none) => fail :no_value_or_split(flag.name, rule.name)
+      (some(_), some(_)) => fail :value_and_split(flag.name, rule.name)
+      else => {}
+    }
 
     experiment = rule.experiment else continue
     exists = layers.get(experiment.layer) is some(layer) and layer.experiments.has(experiment.name)
@@ -262,8 +271,8 @@ pub fn Config.grow(edit self, layer: Str, experiment: Str, percent: Percent) fai
   found.grow(experiment, percent)
 }
 
-// Writes the flags and layers, with the buckets that each experiment holds. Save this after an
-// experiment grows, since a layer that's made again from percentages may give out other buckets.
+// Writes the flags and layers, with the buckets that each experiment and each arm holds. Save this
+// after those change, since making them again from percentages may give out other buckets.
 // It refuses a value or a condition that `from_json` couldn't read.
 pub fn Config.to_json<Value: Owned + Copy + Json, Condition: Owned + Copy + Json>(self) -> Text
     fails TooDeep | json.Error {

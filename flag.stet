@@ -1,9 +1,10 @@
 // A flag as its user writes it, and how one flag is decided.
 part flag_spec
 
-import ./buckets { Percent, bucket_of, buckets_in }
-import ./decision { Attempt, LayerBucket, PrerequisiteCheck, RolloutBucket, Verdict }
+import ./buckets { Bucket, Percent, bucket_of, buckets_in }
+import ./decision { Attempt, LayerBucket, PrerequisiteCheck, RolloutBucket, SplitBucket, Verdict }
 import ./layer { Layer }
+import ./split { Split }
 
 pub data Flag<Value: Owned, Condition: Owned> {
   name: Text,
@@ -18,13 +19,15 @@ pub data Flag<Value: Owned, Condition: Owned> {
 pub data Prerequisite<Value: Owned> { flag: Text, value: Value }
 
 // A rule matches a subject that meets all of its conditions, is in its experiment if it has one,
-// and is in its rollout if it has one.
+// and is in its rollout if it has one. It has either a value or a split, and a split only takes a
+// subject that has a key.
 pub data Rule<Value: Owned, Condition: Owned> {
   name: Text,
-  value: Value,
+  value: Value? = none,
   when: List<Condition> = [],
   experiment: Experiment? = none,
   rollout: Rollout? = none,
+  split: Split<Value>? = none,
 }
 
 // Names an experiment that has been added to a layer. Any number of rules may name the same one.
@@ -67,15 +70,25 @@ internal fn Flag.decide<Value: Owned + Copy + Equal, Condition: Owned + Copy>(
   for rule in @rules {
     attempt = rule.attempt(layers, key, holds, hash)
     is_match = attempt.outcome is :matched
-    verdict.attempts.push(attempt)
     if is_match {
-      verdict.value = rule.value
+      verdict.value = rule.value_at(attempt.split?.bucket)
       verdict.reason = :rule(rule.name)
-      break
     }
+
+    verdict.attempts.push(attempt)
+    if is_match { break }
   }
 
   verdict
+}
+
+// What a rule gives a subject that it has taken in, who has this bucket if the rule has a split.
+fn Rule.value_at<Value: Owned, Condition: Owned>(self, bucket: Bucket?) -> read Value {
+  if @split is some(split) {
+    return split.owner(bucket else panic("a match of a split has a bucket")).value
+  }
+
+  @value else panic("a configuration's rule has a value or a split")
 }
 
 internal fn Rule.attempt<Value: Owned, Condition: Owned + Copy>(
@@ -95,7 +108,7 @@ internal fn Rule.attempt<Value: Owned, Condition: Owned + Copy>(
   }
 
   var attempt = Attempt<Condition> { rule: @name, outcome: :matched }
-  if @experiment is none and @rollout is none { return attempt }
+  if @experiment is none and @rollout is none and @split is none { return attempt }
   known_key = key else return Attempt { rule: @name, outcome: :no_key }
 
   if @experiment is some(experiment) {
@@ -113,7 +126,15 @@ internal fn Rule.attempt<Value: Owned, Condition: Owned + Copy>(
     attempt.rollout = RolloutBucket { bucket, percent: rollout.percent }
 
     // A rollout is always the lowest buckets, so a wider one contains a narrower one.
-    if bucket >= buckets_in(rollout.percent) { attempt.outcome = :outside_rollout }
+    if bucket >= buckets_in(rollout.percent) {
+      attempt.outcome = :outside_rollout
+      return attempt
+    }
+  }
+
+  if @split is some(split) {
+    bucket = bucket_of(:split, split.salt, known_key, hash)
+    attempt.split = SplitBucket { bucket, arm: split.owner(bucket).name }
   }
 
   attempt

@@ -58,13 +58,28 @@ spec fn Flag.follows_rules<Value: Owned + Equal, Condition: Owned>(
     :rule(name) => are_all_met
       and tried > 0
       and name == @rules[tried - 1].name
-      and identical(verdict.value, @rules[tried - 1].value)
+      and @rules[tried - 1].gives(verdict.value, key, hash)
       and @rules[tried - 1].takes_in(layers, key, holds, hash)
       and every at in 0..tried - 1 { not @rules[at].takes_in(layers, key, holds, hash) }
   }
 }
 
-// Whether a subject meets every condition of a rule, and is in its experiment and its rollout.
+// This is the rule's one value, or else that of the arm which holds the subject's split bucket.
+spec fn Rule.gives<Value: Owned, Condition: Owned>(
+  self,
+  value: Value,
+  key: Str?,
+  hash: pure fn([u8]) -> u64,
+) -> Bool {
+  match @split {
+    none => @value is some(only) and identical(value, only)
+    some(split) => key is some(known)
+      and identical(value, split.owner(bucket_of(:split, split.salt, known, hash)).value)
+  }
+}
+
+// Whether a subject meets every condition of a rule, is in its experiment and its rollout, and has
+// a key for its split.
 internal spec fn Rule.takes_in<Value: Owned, Condition: Owned>(
   self,
   layers: Map<Text, Layer>,
@@ -74,6 +89,7 @@ internal spec fn Rule.takes_in<Value: Owned, Condition: Owned>(
 ) -> Bool {
   if @experiment is some(experiment) and not experiment.has(key, layers, hash) { return false }
   if @rollout is some(rollout) and not rollout.has(key, hash) { return false }
+  if @split is not none and key is none { return false }
   every condition in @when { holds(condition) }
 }
 
@@ -120,10 +136,18 @@ spec fn Rule.is_reported_by<Value: Owned, Condition: Owned>(
       and place.percent == rollout.percent
   }
 
+  names_split_bucket = match @split {
+    some(split) if attempt.outcome is :matched => key is some(known)
+      and attempt.split is some(place)
+      and place.bucket == bucket_of(:split, split.salt, known, hash)
+      and place.arm == split.owner(place.bucket).name
+    else => attempt.split is none
+  }
+
   names_no_bucket = attempt.layer is none and attempt.rollout is none
   meets_conditions = every condition in @when { holds(condition) }
 
-  attempt.rule == @name and match attempt.outcome {
+  attempt.rule == @name and names_split_bucket and match attempt.outcome {
     :matched => @takes_in(layers, key, holds, hash) and names_layer_bucket and names_rollout_bucket
     :failed_condition(failed) => names_no_bucket
       and @when.find_where(condition => not holds(condition)) is some(first)
@@ -131,7 +155,7 @@ spec fn Rule.is_reported_by<Value: Owned, Condition: Owned>(
     :no_key => meets_conditions
       and names_no_bucket
       and key is none
-      and (@experiment is not none or @rollout is not none)
+      and (@experiment is not none or @rollout is not none or @split is not none)
     :outside_experiment(name) => meets_conditions
       and names_layer_bucket
       and attempt.rollout is none
@@ -173,4 +197,9 @@ internal spec fn Flag.needs<Value: Owned, Condition: Owned>(self, other: Str) ->
 
 spec fn Rule.has_its_layer<Value: Owned, Condition: Owned>(self, layers: Map<Text, Layer>) -> Bool {
   if @experiment is some(experiment) { layers.has(experiment.layer) } else { true }
+}
+
+// How many of a value and a split the rule has. It should be 1.
+internal spec fn Rule.value_and_split_count<Value: Owned, Condition: Owned>(self) -> Int {
+  Int(@value is not none) + Int(@split is not none)
 }

@@ -1,38 +1,96 @@
 // The form in which a configuration is saved.
 import json { Json, RawJson }
-import ./flag { Flag, Prerequisite, Rule }
+import ./flag { Experiment, Flag, Prerequisite, Rollout, Rule }
 import ./layer { Layer }
+import ./split { Split }
 
 // The user's values and conditions are raw JSON here, so that this record isn't generic. If a
 // generic function reads or writes a generic record, the toolchain reports the package as not fully
 // proved to everyone who adds it.
-internal data SavedConfig { flags: List<Flag<RawJson, RawJson>>, layers: List<Layer> = [] }
+internal data SavedConfig { flags: List<SavedFlag>, layers: List<Layer> = [] }
 
 pub SavedConfig is Json { is_saved = true }
 
+internal data SavedFlag {
+  name: Text,
+  default: RawJson,
+  prerequisites: List<Prerequisite<RawJson>> = [],
+  rules: List<SavedRule> = [],
+}
+
+internal data SavedRule {
+  name: Text,
+  // This is null in a rule that has a split. `stet check` would only let it become optional with a
+  // new version of this record, which would change how every rule is written.
+  value: RawJson,
+  when: List<RawJson> = [],
+  experiment: Experiment? = none,
+  rollout: Rollout? = none,
+  split: Split<RawJson>? = none,
+}
+
 internal fn to_saved<Value: Owned + Json, Condition: Owned + Json>(
   flag: Flag<Value, Condition>,
-) -> Flag<RawJson, RawJson> fails TooDeep | json.Error {
-  claim if succeeds { has_same_targeting(result, flag) }
+) -> SavedFlag fails TooDeep | json.Error {
+  claim if succeeds { has_same_targeting(flag, result) }
 
-  convert(
-    flag,
-    value => to_raw(value, flag.name, "value"),
-    condition => to_raw(condition, flag.name, "condition"),
-  )
+  SavedFlag {
+    name: flag.name,
+    default: to_raw(flag.default, flag.name, "value"),
+    prerequisites: flag.prerequisites.map(each => {
+      Prerequisite { flag: each.flag, value: to_raw(each.value, flag.name, "value") }
+    }),
+    rules: flag.rules.map(rule => rule_to_saved(rule, flag.name)),
+  }
+}
+
+fn rule_to_saved<Value: Owned + Json, Condition: Owned + Json>(
+  rule: Rule<Value, Condition>,
+  flag: Str,
+) -> SavedRule fails TooDeep | json.Error {
+  SavedRule {
+    name: rule.name,
+    value: if rule.value is some(value) { to_raw(value, flag, "value") } else { null() },
+    when: rule.when.map(condition => to_raw(condition, flag, "condition")),
+    experiment: rule.experiment,
+    rollout: rule.rollout,
+    split: rule.split.map(split => split.convert(value => to_raw(value, flag, "value"))),
+  }
 }
 
 internal fn from_saved<Value: Owned + Json, Condition: Owned + Json>(
-  flag: Flag<RawJson, RawJson>,
+  flag: SavedFlag,
 ) -> Flag<Value, Condition> fails json.Error {
   claim if succeeds { has_same_targeting(result, flag) }
 
-  convert(
-    flag,
-    raw => from_raw<Value>(raw, flag.name, "value"),
-    raw => from_raw<Condition>(raw, flag.name, "condition"),
-  )
+  Flag {
+    name: flag.name,
+    default: from_raw<Value>(flag.default, flag.name, "value"),
+    prerequisites: flag.prerequisites.map(each => {
+      Prerequisite { flag: each.flag, value: from_raw<Value>(each.value, flag.name, "value") }
+    }),
+    rules: flag.rules.map(rule => rule_from_saved<Value, Condition>(rule, flag.name)),
+  }
 }
+
+fn rule_from_saved<Value: Owned + Json, Condition: Owned + Json>(
+  rule: SavedRule,
+  flag: Str,
+) -> Rule<Value, Condition> fails json.Error {
+  // Without a split, null is a value like any other. With one, `build` refuses anything else.
+  has_value = rule.split is none or rule.value != null()
+
+  Rule {
+    name: rule.name,
+    value: if has_value { some(from_raw<Value>(rule.value, flag, "value")) } else { none },
+    when: rule.when.map(raw => from_raw<Condition>(raw, flag, "condition")),
+    experiment: rule.experiment,
+    rollout: rule.rollout,
+    split: rule.split.map(split => split.convert(raw => from_raw<Value>(raw, flag, "value"))),
+  }
+}
+
+fn null() -> RawJson { RawJson.read_json("null") else panic("null is JSON") }
 
 fn to_raw<T: Owned + Json>(value: T, flag: Str, kind: Str) -> RawJson fails TooDeep | json.Error {
   raw = RawJson.read_json(json.encode_deep(value)) else panic("what was just written is JSON")
@@ -55,44 +113,23 @@ fn from_raw<T: Owned + Json>(raw: RawJson, flag: Str, kind: Str) -> T fails json
   }
 }
 
-// The same flag, with other types for its values and conditions.
-fn convert<Value: Owned, Condition: Owned, NewValue: Owned, NewCondition: Owned, E>(
+// The two are the same, apart from what their values and conditions hold.
+internal spec fn has_same_targeting<Value: Owned, Condition: Owned>(
   flag: Flag<Value, Condition>,
-  new_value: fn(Value) -> NewValue fails E,
-  new_condition: fn(Condition) -> NewCondition fails E,
-) -> Flag<NewValue, NewCondition> fails E {
-  claim if succeeds { has_same_targeting(result, flag) }
-
-  Flag {
-    name: flag.name,
-    default: new_value(flag.default),
-    prerequisites: flag.prerequisites.map(each => {
-      Prerequisite { flag: each.flag, value: new_value(each.value) }
-    }),
-    rules: flag.rules.map(rule => Rule {
-      name: rule.name,
-      value: new_value(rule.value),
-      when: rule.when.map(condition => new_condition(condition)),
-      experiment: rule.experiment,
-      rollout: rule.rollout,
-    }),
-  }
-}
-
-// Two flags are the same, apart from what their values and conditions hold.
-internal spec fn has_same_targeting<Value: Owned, Condition: Owned, NewValue: Owned, NewCondition: Owned>(
-  new: Flag<NewValue, NewCondition>,
-  flag: Flag<Value, Condition>,
+  saved: SavedFlag,
 ) -> Bool {
-  if new.prerequisites.size != flag.prerequisites.size or new.rules.size != flag.rules.size {
+  if flag.prerequisites.size != saved.prerequisites.size or flag.rules.size != saved.rules.size {
     return false
   }
 
-  needs_the_same = every at, each in flag.prerequisites { new.prerequisites[at].flag == each.flag }
-  new.name == flag.name and needs_the_same and every at, rule in flag.rules {
-    new.rules[at].name == rule.name
-      and new.rules[at].when.size == rule.when.size
-      and new.rules[at].experiment == rule.experiment
-      and new.rules[at].rollout == rule.rollout
+  needs_the_same = every at, each in saved.prerequisites {
+    flag.prerequisites[at].flag == each.flag
+  }
+
+  flag.name == saved.name and needs_the_same and every at, rule in saved.rules {
+    flag.rules[at].name == rule.name
+      and flag.rules[at].when.size == rule.when.size
+      and flag.rules[at].experiment == rule.experiment
+      and flag.rules[at].rollout == rule.rollout
   }
 }

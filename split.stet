@@ -29,6 +29,15 @@ pub fn Split.new<Value: Owned + Copy>(salt: Str, arms: [Arm<Value>]) -> Split<Va
 // The arm that holds a bucket.
 pub fn Split.owner(self, bucket: Bucket) -> read Arm<Value> { @arms[@division.owner(bucket)] }
 
+// The same split, with another type for its values.
+internal fn Split.convert<Value: Owned, NewValue: Owned, E>(
+  self,
+  new_value: fn(Value) -> NewValue fails E,
+) -> Split<NewValue> fails E {
+  arms = @arms.map(arm => Arm { name: arm.name, value: new_value(arm.value), share: arm.share })
+  Split { salt: @salt, arms, division: @division }
+}
+
 fn repeated_name<Value: Owned>(arms: [Arm<Value>]) -> Text? {
   var names = Set<Text>()
   for arm in arms {

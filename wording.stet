@@ -47,5 +47,9 @@ fn Attempt.words<Condition: Owned + Shown>(self) -> Text {
     )
   }
 
+  if @split is some(place) {
+    words.add("; split bucket {place.bucket} belongs to arm {place.arm}")
+  }
+
   words
 }

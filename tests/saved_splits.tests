@@ -1,7 +1,7 @@
-import featureflags { Split }
+import featureflags { Arm, Config, Flag, Rule, Split }
 import json { Json }
-import ./designs { designs, layout }
-import ./shop { Design }
+import ./designs { checkout, designs, layout }
+import ./shop { Design, ShopConfig }
 
 data Holder is Json { split: Split<Design> }
 
@@ -61,4 +61,39 @@ test "a split with no arms, a bucket that doesn't exist or an unknown field is r
   expect load(`{"salt":"s","arms":[]}`) fails json.Error { .. }
   expect load(saved.replace(`"last":9999`, `"last":10000`)) fails json.Error { .. }
   expect load(saved.replace(`"name":"a"`, `"name":"a","share":70`)) fails json.Error { .. }
+}
+
+const file = `{"flags":[{"name":"checkout","default":"classic","prerequisites":[],"rules":[`
+  + `{"name":"designs","value":null,"when":[],"split":`
+  + saved
+  + `}]}],"layers":[]}`
+
+test "a configuration is saved with its splits" {
+  expect without_spaces(ShopConfig.build([checkout()]).to_json()) == file
+  expect ShopConfig.from_json(file) == ShopConfig.build([checkout()])
+}
+
+test "a file is refused if bucket 9999 has no arm, or a rule has a value beside its split" {
+  expect ShopConfig.from_json(file.replace("9999", "9998")) fails json.Error {
+    path: "flags[0].rules[0].split",
+    ..,
+  }
+
+  expect ShopConfig.from_json(file.replace("null", `"express"`)) fails :value_and_split(
+    "checkout",
+    "designs",
+  )
+}
+
+test "null is still a value, for a rule and for an arm" {
+  split = Split<Int?>.new("s", [Arm { name: "no limit", value: none, share: 100 }])
+  config = Config<Int?, Int>.build([
+    Flag {
+      name: "limit",
+      default: 5,
+      rules: [Rule { name: "staff", when: [1], value: some(none) }, Rule { name: "trial", split }],
+    },
+  ])
+
+  expect Config<Int?, Int>.from_json(config.to_json()) == config
 }

@@ -1,5 +1,5 @@
 // The user's own values and conditions, on their way to a file and back.
-import featureflags { Config, Flag, Prerequisite, Rule }
+import featureflags { Arm, Config, Flag, Prerequisite, Rule, Split }
 import json { Json, RawJson, Tree }
 
 fn raw(text: Str) -> RawJson { RawJson.read_json(text) else panic("a test's JSON is valid") }
@@ -24,6 +24,10 @@ test "a prerequisite on a JSON value is still met after a restart" {
   expect value_of(Config<RawJson, Int>.from_json(config.to_json()), "api") == "true"
 }
 
+fn one_arm<T: Owned + Copy>(value: T) -> Split<T> {
+  Split<T>.new("salt", [Arm { name: "only", value, share: 100 }])
+}
+
 // A flag that has `value` in every place where one can go, and another that needs it.
 fn everywhere<T: Owned + Copy>(value: T) -> Config<T, T> {
   Config<T, T>.build([
@@ -32,7 +36,10 @@ fn everywhere<T: Owned + Copy>(value: T) -> Config<T, T> {
       name: "api",
       default: value,
       prerequisites: [Prerequisite { flag: "limits", value }],
-      rules: [Rule { name: "some", when: [value], value }],
+      rules: [
+        Rule { name: "some", when: [value], value },
+        Rule { name: "rest", split: one_arm(value) },
+      ],
     },
   ])
 }
@@ -69,11 +76,16 @@ test "whatever is wrong with a value or a condition, the flag and the fault are 
     ("value", `"default":TRIED`),
     ("value", `"default":GOOD,"prerequisites":[{"flag":"limits","value":TRIED}]`),
     ("value", `"default":GOOD,"rules":[{"name":"some","value":TRIED}]`),
+    (
+      "value",
+      `"default":GOOD,"rules":[{"name":"some","value":null,"split":{"salt":"s","arms":[ARM]}}]`,
+    ),
     ("condition", `"default":GOOD,"rules":[{"name":"some","value":GOOD,"when":[GOOD,TRIED]}]`),
   )
 
   file = `{"flags":[{"name":"limits","default":GOOD},{"name":"api",PLACE}]}`
     .replace("PLACE", place)
+    .replace("ARM", `{"name":"a","value":TRIED,"buckets":[{"first":0,"last":9999}]}`)
     .replace("GOOD", `{"rate":1}`)
     .replace("TRIED", tried)
   _ = json.decode_strict<Limits>(tried) catch fault {
@@ -93,6 +105,12 @@ fn nested(take tree: Tree, depth: Int) -> Tree {
 test "a value that's too deep to load, or that repeats a name, is refused as it's saved" {
   expect everywhere(nested(:null, 101)).to_json() fails
   expect everywhere(raw(`{"rate":1,"rate":2}`)).to_json() fails
+}
+
+test "an arm's value that couldn't be loaded is refused as it's saved" {
+  rule = Rule<RawJson, Int> { name: "trial", split: one_arm(raw(`{"rate":1,"rate":2}`)) }
+  config = Config<RawJson, Int>.build([Flag { name: "api", default: raw("0"), rules: [rule] }])
+  expect config.to_json() fails json.Error { path: "flags.api", .. }
 }
 
 fn expect_saved_only_if_it_loads<T: Owned + Copy + Equal + Json>(value: T) {
