@@ -1,7 +1,9 @@
 // What was decided for a subject, and why.
 part wording
 
+import json { Json }
 import ./buckets { Bucket, Percent, buckets_in }
+import ./flag { Experiment }
 
 pub data Decision<Value: Owned, Condition: Owned> {
   // How the flag that was asked for got its value.
@@ -17,6 +19,19 @@ pub fn Decision.value(self) -> read Value {
   @verdict.value
 }
 
+// That a subject got a flag's value from a rule with an experiment, a split or both.
+pub data Exposure { flag: Text, rule: Text, experiment: Experiment? = none, arm: Text? = none }
+
+pub Exposure is Json
+
+// The exposures of the flags in `upstream`, in its order, and then that of the flag that was asked
+// for. A prerequisite's counts even if it wasn't met, since its arm still decided what happened.
+pub fn Decision.exposures(self) -> List<Exposure> {
+  var exposures = @upstream.filter_map((_, verdict) => verdict.exposure())
+  if @verdict.exposure() is some(last) { exposures.push(last) }
+  exposures
+}
+
 // The value of one flag, and all that led to it.
 pub data Verdict<Value: Owned, Condition: Owned> {
   flag: Text,
@@ -26,6 +41,21 @@ pub data Verdict<Value: Owned, Condition: Owned> {
   prerequisites: List<PrerequisiteCheck<Value>>,
   // The rules that were tried, in order. If one matched, it's the last.
   attempts: List<Attempt<Condition>>,
+}
+
+fn Verdict.exposure(self) -> Exposure? {
+  :rule(rule) = @reason else return none
+  matched = try @attempts.last()
+  if matched.layer is none and matched.split is none { return none }
+
+  // The rule matched, so the bucket's owner is the rule's own experiment.
+  experiment = if matched.layer is some(place) and place.owner is some(name) {
+    Experiment { layer: place.layer, name }
+  } else {
+    none
+  }
+
+  Exposure { flag: @flag, rule, experiment, arm: matched.split?.arm }
 }
 
 // Unless a rule matched, the value is the flag's default. Of several unmet prerequisites, this

@@ -32,6 +32,7 @@ pub type Percent = buckets.Percent
 
 pub type Decision<Value: Owned, Condition: Owned> = decision.Decision<Value, Condition>
 pub type Verdict<Value: Owned, Condition: Owned> = decision.Verdict<Value, Condition>
+pub type Exposure = decision.Exposure
 pub type Reason = decision.Reason
 pub type PrerequisiteCheck<Value: Owned> = decision.PrerequisiteCheck<Value>
 pub type Attempt<Condition: Owned> = decision.Attempt<Condition>
