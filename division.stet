@@ -28,6 +28,13 @@ internal fn Division.owner(self, bucket: Bucket) -> Size {
   @runs[@runs.partition_point(run => run.last < bucket)].arm
 }
 
+// The owner of each bucket.
+internal fn Division.owners(self) -> List<Size> {
+  var owners = List<Size>()
+  for run in @runs { owners.grow_to(run.last + 1, run.arm) }
+  owners
+}
+
 // The buckets that each arm holds, from the lowest up.
 internal fn Division.spans(self, arm_count: Size) -> List<List<Span>> {
   var spans = List.filled(arm_count, List<Span>())
@@ -60,6 +67,27 @@ internal fn tally(owners: [Size], arm_count: Size) -> List<BucketCount> {
   var counts = List<BucketCount>.filled(arm_count, 0)
   for arm in owners { counts[arm] += 1 }
   counts
+}
+
+// Takes each arm from the number of buckets that it holds to the number that's wanted. One that
+// shrinks gives up its highest. Those that grow, in order, each take the lowest of what's given up.
+internal fn hand_over(edit owners: List<Size>, held: [BucketCount], wanted: [BucketCount]) {
+  var spare = excess(held, wanted)
+  var takers = lay_out(excess(wanted, held))
+
+  // Going down from the top, the highest bucket that's given up meets the last arm that grows.
+  for bucket in reverse 0..owners.size {
+    giver = owners[bucket]
+    if spare[giver] > 0 {
+      spare[giver] -= 1
+      owners[bucket] = takers.pop() else panic("as many buckets are wanted as are given up")
+    }
+  }
+}
+
+// By how much each count is above the other list's, or 0 if it isn't.
+fn excess(counts: [BucketCount], others: [BucketCount]) -> List<BucketCount> {
+  List.filled_by(counts.size, arm => max(counts[arm] - others[arm], 0))
 }
 
 // Lists each arm as many times as its count says, in the arms' order.

@@ -86,11 +86,23 @@ pub LayerError is Shown {
 pub type Total = Decimal(2)
 
 // Why a split wasn't made, read or changed.
-pub type SplitError = duplicate_arm(Text) | wrong_total(Total)
+pub type SplitError =
+  | unknown_flag(Text)
+  | unknown_rule(flag: Text, rule: Text)
+  | no_split(flag: Text, rule: Text)
+  | unknown_arm(Text)
+  | missing_arm(Text)
+  | duplicate_arm(Text)
+  | wrong_total(Total)
 
 pub SplitError is Shown {
   fn text(self) -> Text {
     match self {
+      :unknown_flag(flag) => "there's no flag named {flag}"
+      :unknown_rule(flag, rule) => "flag {flag} has no rule named {rule}"
+      :no_split(flag, rule) => "rule {rule} of flag {flag} has no split"
+      :unknown_arm(name) => "the split has no arm named {name}"
+      :missing_arm(name) => "arm {name} wasn't given a share"
       :duplicate_arm(name) => "arm {name} would be listed twice"
       :wrong_total(total) => "the shares add up to {total}%, and not 100%"
     }

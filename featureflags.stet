@@ -272,6 +272,30 @@ pub fn Config.grow(edit self, layer: Str, experiment: Str, percent: Percent) fai
   found.grow(experiment, percent)
 }
 
+// Each arm of a rule's split with its share, in the split's order.
+pub fn Config.shares(self, flag: Str, rule: Str) -> List<(Text, Percent)> fails SplitError {
+  @split_of(flag, rule).arms.map(arm => (arm.name, arm.share))
+}
+
+// Gives every arm of a rule's split its new share, once each and in any order. Each arm that
+// shrinks gives up its highest buckets, and those that grow, in the split's order, each take the
+// lowest of them. Nobody else changes arm.
+pub fn Config.reweigh<Value: Owned + Copy, Condition: Owned>(
+  edit self,
+  flag: Str,
+  rule: Str,
+  shares: [(Text, Percent)],
+) fails SplitError {
+  @split_of(flag, rule).reweigh(shares)
+}
+
+fn Config.split_of(self, flag: Str, rule: Str) -> edit Split<Value> fails SplitError {
+  edit found = @flags.get(flag) else fail :unknown_flag(flag)
+  edit named =
+    found.rules.first_where(each => each.name == rule) else fail :unknown_rule(flag, rule)
+  named.split else fail :no_split(flag, rule)
+}
+
 // Writes the flags and layers, with the buckets that each experiment and each arm holds. Save this
 // after those change, since making them again from percentages may give out other buckets.
 // It refuses a value or a condition that `from_json` couldn't read.

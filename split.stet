@@ -1,8 +1,8 @@
 // A split's arms, and the buckets that they hold.
 part saved_split
 
-import ./buckets { Bucket, Percent, Span, bucket_count, buckets_in, percent_of }
-import ./division { Division, lay_out, owners_from, tally }
+import ./buckets { Bucket, BucketCount, Percent, Span, bucket_count, buckets_in, percent_of }
+import ./division { Division, hand_over, lay_out, owners_from, tally }
 import ./errors { SplitError, Total }
 
 pub data Arm<Value: Owned> { name: Text, value: Value, share: Percent }
@@ -23,11 +23,42 @@ pub fn Split.new<Value: Owned + Copy>(salt: Str, arms: [Arm<Value>]) -> Split<Va
     fails SplitError {
   if repeated_name(arms) is some(name) { fail :duplicate_arm(name) }
   check_total(arms)
-  Split { salt, arms, division: Division.of(lay_out(arms.map(arm => buckets_in(arm.share)))) }
+  Split { salt, arms, division: Division.of(lay_out(bucket_counts(arms))) }
 }
 
 // The arm that holds a bucket.
 pub fn Split.owner(self, bucket: Bucket) -> read Arm<Value> { @arms[@division.owner(bucket)] }
+
+// Gives every arm its new share. Only the buckets that a shrinking arm gives up change hands.
+internal fn Split.reweigh<Value: Owned + Copy>(edit self, shares: [(Text, Percent)])
+    fails SplitError {
+  arms = with_shares(@arms, shares)
+  check_total(arms)
+
+  var owners = @division.owners()
+  hand_over(edit owners, bucket_counts(@arms), bucket_counts(arms))
+  @division = Division.of(owners)
+  @arms = arms
+}
+
+// The same arms with these shares, which have to name each of them once.
+fn with_shares<Value: Owned + Copy>(
+  arms: [Arm<Value>],
+  shares: [(Text, Percent)],
+) -> List<Arm<Value>> fails SplitError {
+  names = Set.of(arms.map(arm => arm.name))
+  var given = Map<Text, Percent>()
+  for (name, share) in shares {
+    if not names.has(name) { fail :unknown_arm(name) }
+    if given.has(name) { fail :duplicate_arm(name) }
+    given[name] = share
+  }
+
+  arms.map(arm => Arm {
+    ..arm,
+    share: given.get(arm.name) else fail SplitError.missing_arm(arm.name),
+  })
+}
 
 // The same split, with another type for its values.
 internal fn Split.convert<Value: Owned, NewValue: Owned, E>(
@@ -47,7 +78,11 @@ fn repeated_name<Value: Owned>(arms: [Arm<Value>]) -> Text? {
   none
 }
 
+fn bucket_counts<Value: Owned>(arms: [Arm<Value>]) -> List<BucketCount> {
+  arms.map(arm => buckets_in(arm.share))
+}
+
 fn check_total<Value: Owned>(arms: [Arm<Value>]) fails SplitError {
-  total = arms.sum(arm => buckets_in(arm.share))
+  total = bucket_counts(arms).sum()
   if total != bucket_count { fail :wrong_total(Total.units(total)) }
 }
