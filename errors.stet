@@ -94,6 +94,7 @@ pub type SplitError =
   | missing_arm(Text)
   | duplicate_arm(Text)
   | wrong_total(Total)
+  | arm_has_share(arm: Text, share: Percent)
 
 pub SplitError is Shown {
   fn text(self) -> Text {
@@ -105,6 +106,7 @@ pub SplitError is Shown {
       :missing_arm(name) => "arm {name} wasn't given a share"
       :duplicate_arm(name) => "arm {name} would be listed twice"
       :wrong_total(total) => "the shares add up to {total}%, and not 100%"
+      :arm_has_share(name, share) => "arm {name} still has {share}%, so reweigh it to 0% first"
     }
   }
 }

@@ -289,6 +289,17 @@ pub fn Config.reweigh<Value: Owned + Copy, Condition: Owned>(
   @split_of(flag, rule).reweigh(shares)
 }
 
+// Adds an arm to a rule's split, last and at 0%, which moves nobody.
+pub fn Config.add_arm(edit self, flag: Str, rule: Str, arm: Str, take value: Value)
+    fails SplitError {
+  @split_of(flag, rule).add(arm, value)
+}
+
+// Removes an arm that's at 0% from a rule's split, which moves nobody.
+pub fn Config.remove_arm(edit self, flag: Str, rule: Str, arm: Str) fails SplitError {
+  @split_of(flag, rule).remove(arm)
+}
+
 fn Config.split_of(self, flag: Str, rule: Str) -> edit Split<Value> fails SplitError {
   edit found = @flags.get(flag) else fail :unknown_flag(flag)
   edit named =

@@ -60,6 +60,20 @@ fn with_shares<Value: Owned + Copy>(
   })
 }
 
+internal fn Split.add(edit self, name: Str, take value: Value) fails SplitError {
+  if @arms.any(arm => arm.name == name) { fail :duplicate_arm(name) }
+  @arms.push(Arm { name, value, share: 0 })
+}
+
+internal fn Split.remove(edit self, name: Str) fails SplitError {
+  at = @arms.find_where(arm => arm.name == name) else fail :unknown_arm(name)
+  if @arms[at].share > 0 { fail :arm_has_share(name, @arms[at].share) }
+
+  // The arms after it each move down one position, and keep their buckets.
+  @division = Division.of(@division.owners().map(arm => if arm > at { arm - 1 } else { arm }))
+  _ = @arms.remove(at)
+}
+
 // The same split, with another type for its values.
 internal fn Split.convert<Value: Owned, NewValue: Owned, E>(
   self,

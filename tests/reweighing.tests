@@ -71,3 +71,28 @@ test "a split is found by its flag and its rule" {
   expect config.reweigh("checkout", "staff", []) fails :no_split("checkout", "staff")
   expect config == ShopConfig.build([flag])
 }
+
+test "an arm is added at 0%, and can only be removed at 0%, so neither moves anybody" {
+  var config = twice_reweighed()
+  config.add_arm("checkout", "designs", "d", :one_page)
+  expect arms_of(config) == arms_of(twice_reweighed())
+  expect config.shares("checkout", "designs") == [("a", 40), ("b", 40), ("c", 20), ("d", 0)]
+  expect config.remove_arm("checkout", "designs", "c") fails :arm_has_share("c", 20)
+
+  reweigh(edit config, [("a", 35), ("b", 40), ("c", 0), ("d", 25)])
+  config.remove_arm("checkout", "designs", "c")
+  expect config.shares("checkout", "designs") == [("a", 35), ("b", 40), ("d", 25)]
+  expect arms_of(config)
+    == "a 0-1999, d 2000-3999, a 4000-4999, b 5000-7999, a 8000-8499, d 8500-8999, b 9000-9999"
+  expect decide_at(config, "checkout", 2000).value() == :one_page
+}
+
+test "an arm that can't be added or removed changes nothing" {
+  var config = ShopConfig.build([checkout()])
+  expect config.add_arm("checkout", "designs", "b", :express) fails :duplicate_arm("b")
+  expect config.add_arm("cart", "designs", "d", :express) fails :unknown_flag("cart")
+  expect config.remove_arm("checkout", "designs", "z") fails :unknown_arm("z")
+  expect config.remove_arm("checkout", "designs", "a") fails :arm_has_share("a", 50)
+  expect config.remove_arm("checkout", "staff", "a") fails :unknown_rule("checkout", "staff")
+  expect config == ShopConfig.build([checkout()])
+}

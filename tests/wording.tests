@@ -1,4 +1,4 @@
-import featureflags { Experiment, Layer, Prerequisite, Rollout, Rule }
+import featureflags { ConfigError, Experiment, Layer, Prerequisite, Rollout, Rule, SplitError }
 import ./shop { ShopConfig, ShopFlag, Shopper, decide, decide_with_hash }
 
 fn shop_config() -> ShopConfig {
@@ -89,4 +89,23 @@ test "every prerequisite is put into words, and so is every flag behind them" {
       prerequisite ledger: met, as it's classic
     ledger is classic by default, as no rule matched
     """
+}
+
+test "each refusal about a split has its words" {
+  (error, words) = each(
+    (SplitError.unknown_flag("cart"), "there's no flag named cart"),
+    (SplitError.unknown_rule("cart", "staff"), "flag cart has no rule named staff"),
+    (SplitError.no_split("cart", "staff"), "rule staff of flag cart has no split"),
+    (SplitError.unknown_arm("z"), "the split has no arm named z"),
+    (SplitError.missing_arm("c"), "arm c wasn't given a share"),
+    (SplitError.duplicate_arm("b"), "arm b would be listed twice"),
+    (SplitError.wrong_total(99.99), "the shares add up to 99.99%, and not 100%"),
+    (SplitError.arm_has_share("c", 20), "arm c still has 20.00%, so reweigh it to 0% first"),
+  )
+
+  expect "{error}" == words
+  expect "{ConfigError.no_value_or_split("cart", "staff")}"
+    == "rule staff of flag cart has neither a value nor a split"
+  expect "{ConfigError.value_and_split("cart", "staff")}"
+    == "rule staff of flag cart has both a value and a split"
 }
