@@ -1,7 +1,8 @@
 // Compares the package with a plain, recursive reading of the spec, on generated configurations.
 // Names, salts and values are few, so that flags often meet.
 import featureflags {
-  Config, Experiment, Flag, Layer, Percent, Prerequisite, Reason, Rollout, Rule,
+  Arm, Config, Experiment, Exposure, Flag, Layer, Percent, Prerequisite, Reason, Rollout, Rule,
+  Split,
 }
 import json { Json }
 import xxh
@@ -14,7 +15,17 @@ Trait is Json
 type Digit = Int where 0 <= it <= 2
 type Quarters = Int where 0 <= it <= 4
 
-data RulePlan { value: Digit, when: Trait?, trial: Trial?, rollout: (Salt, Quarters)? }
+// Arm "low" has that many quarters and the rule's value, and arm "high" has the rest and this one.
+data SplitPlan { salt: Salt, low: Quarters, high_value: Digit }
+
+data RulePlan {
+  value: Digit,
+  when: Trait?,
+  trial: Trial?,
+  rollout: (Salt, Quarters)?,
+  split: SplitPlan?,
+}
+
 data FlagPlan { default: Digit, needs: List<(Name, Digit)>, rules: List<RulePlan> }
 data Person { key: u8?, is_tall: Bool, is_young: Bool }
 
@@ -48,13 +59,17 @@ fn build(plans: Plans) -> Config<Int, Trait> {
 fn to_rule(name: Str, plan: RulePlan) -> Rule<Int, Trait> {
   Rule {
     name,
-    value: plan.value,
+    value: if plan.split is none { plan.value } else { none },
     when: if plan.when is some(condition) { [condition] } else { [] },
     experiment: plan.trial.map(trial => Experiment { layer: "trials", name: trial.name }),
     rollout: plan.rollout.map(((salt, size)) => Rollout {
       percent: percent(size),
       salt: salt.name,
     }),
+    split: plan.split.map(split => Split<Int>.new(split.salt.name, [
+      Arm { name: "low", value: plan.value, share: percent(split.low) },
+      Arm { name: "high", value: split.high_value, share: percent(4 - split.low) },
+    ])),
   }
 }
 
@@ -76,6 +91,7 @@ fn model_bucket(text: Str) -> Int { Int(xxh.xxh64(text) % 10_000) }
 
 fn model_matches(rule: RulePlan, person: Person) -> Bool {
   if rule.when is some(condition) and not holds(condition, person) { return false }
+  if rule.split is not none and person.key is none { return false }
   if rule.trial is some(trial) {
     bucket = model_bucket("layer:3:sea:{person.key else return false}")
     if not (if trial == :left { bucket < 3000 } else { 3000 <= bucket < 8000 }) { return false }
@@ -83,6 +99,23 @@ fn model_matches(rule: RulePlan, person: Person) -> Bool {
 
   (salt, quarters) = rule.rollout else return true
   model_bucket("rollout:{salt.name.size}:{salt}:{person.key else return false}") < quarters * 2500
+}
+
+// The subject's arm in a rule that matched, if it has a split, and the value that the rule gives.
+fn model_arm(rule: RulePlan, person: Person) -> (Text?, Int) {
+  split = rule.split else return (none, rule.value)
+  key = person.key else panic("a split only takes a subject that has a key")
+  bucket = model_bucket("split:{split.salt.name.size}:{split.salt}:{key}")
+  if bucket < split.low * 2500 { ("low", rule.value) } else { ("high", split.high_value) }
+}
+
+fn model_exposure(plans: Plans, name: Name, person: Person) -> Exposure? {
+  :rule(rule) = model_decide(plans, name, person).1 else return none
+  plan = plans[name].rules[rule.to_int() else panic("a rule's name is its position")]
+  if plan.trial is none and plan.split is none { return none }
+
+  experiment = plan.trial.map(trial => Experiment { layer: "trials", name: trial.name })
+  Exposure { flag: name.name, rule, experiment, arm: model_arm(plan, person).0 }
 }
 
 fn model_decide(plans: Plans, name: Name, person: Person) -> (Int, Reason) {
@@ -95,7 +128,7 @@ fn model_decide(plans: Plans, name: Name, person: Person) -> (Int, Reason) {
 
   at = plan.rules.find_where(rule => model_matches(rule, person))
     else return (plan.default, :no_rule_matched)
-  (plan.rules[at].value, :rule("{at}"))
+  (model_arm(plan.rules[at], person).1, :rule("{at}"))
 }
 
 // Whether `from` needs `to`, by a path of at most `steps` prerequisites.
@@ -145,6 +178,21 @@ test "every verdict agrees with the model" (drawn: [FlagPlan; 4], person: Person
   }
 }
 
+test "every decision's exposures agree with the model, and a restart doesn't reorder them" (
+  drawn: [FlagPlan; 4],
+  person: Person,
+) {
+  plans = without_circles(drawn)
+  config = build(plans)
+  reloaded = Config<Int, Trait>.from_json(config.to_json())
+  for name in Name.all {
+    decision = decide(config, name, person)
+    in_order = decision.upstream.keys().filter_map(flag => Name.from_name(flag)) + [name]
+    expect decision.exposures() == in_order.filter_map(each => model_exposure(plans, each, person))
+    expect decide(reloaded, name, person).exposures() == decision.exposures()
+  }
+}
+
 test "saving, or listing the flags backward, changes no decision" (
   drawn: [FlagPlan; 4],
   person: Person,
@@ -158,7 +206,7 @@ test "saving, or listing the flags backward, changes no decision" (
   }
 }
 
-test "a subject keeps its rule when that rule's rollout widens" (
+test "a subject keeps its rule and its arm when that rule's rollout widens" (
   drawn: [FlagPlan; 4],
   person: Person,
   size: Quarters,
@@ -169,6 +217,7 @@ test "a subject keeps its rule when that rule's rollout widens" (
     var wider = copy config
     wider.widen(name.name, rule, percent(size)) catch _ { expect wider == config }
     expect decide(wider, name, person).verdict.reason == :rule(rule)
+    expect decide(wider, name, person).exposures() == decide(config, name, person).exposures()
   }
 }
 
@@ -190,7 +239,7 @@ test "widening any rule can only move a subject to that rule" (
   }
 }
 
-type Change = widen(Name, Digit, Percent) | grow(Trial, u8)
+type Change = widen(Name, Digit, Percent) | grow(Trial, u8) | reweigh(Name, Digit, Percent)
 type Changes = List<Change> where it.size <= 12
 
 // Says whether the change was accepted. An experiment grows by a number of buckets.
@@ -198,6 +247,12 @@ fn apply(edit config: Config<Int, Trait>, change: Change) -> Bool {
   {
     match change {
       :widen(name, rule, total) => config.widen(name.name, "{rule}", total)
+      :reweigh(name, rule, low) => {
+        config.reweigh(name.name, "{rule}", [
+          ("low", low),
+          ("high", Percent.units(10_000 - low.units)),
+        ])
+      }
       :grow(trial, extra) => {
         share = config.layers["trials"].share(trial.name) else panic("no experiment ends")
         config.grow("trials", trial.name, Percent.units(share.units + Int(extra)))
