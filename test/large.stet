@@ -1,6 +1,8 @@
 // Runs configurations far larger than a real one, where recursion would overflow the stack and
 // quadratic work would take minutes.
-import featureflags { Config, Experiment, Flag, Layer, Prerequisite, Rollout, Rule }
+import featureflags {
+  Arm, Config, Experiment, Flag, Layer, Percent, Prerequisite, Rollout, Rule, Split,
+}
 import xxh
 
 type Fleet = Config<Bool, Int>
@@ -65,6 +67,45 @@ fn million_devices() {
   if not (49_000 <= reached <= 51_000) { panic("5% reached {reached} devices of a million") }
 }
 
+// Each flag needs the next, so one decision has an exposure for every split.
+fn many_splits() {
+  flags = List.filled_by(10_000, n => {
+    split = Split<Bool>.new("{n}", [
+      Arm { name: "a", value: true, share: 50 },
+      Arm { name: "b", value: true, share: 50 },
+    ])
+
+    Flag<Bool, Int> {
+      name: "{n}",
+      default: false,
+      prerequisites: if n < 9999 { [Prerequisite { flag: "{n + 1}", value: true }] } else { [] },
+      rules: [Rule { name: "trial", split }],
+    }
+  })
+
+  var fleet = Fleet.build(flags)
+  for flag in flags { fleet.reweigh(flag.name, "trial", [("a", 20), ("b", 80)]) }
+  loaded = Fleet.from_json(fleet.to_json())
+  decision = loaded.decide("0", 7, (_, _) => true, id => "{id}", bytes => xxh.xxh64(bytes))
+  if loaded != fleet or decision.exposures().size != 10_000 { panic("a split was lost") }
+}
+
+// Every bucket has an arm of its own, and then goes to one of the many that were at 0%.
+fn many_arms() {
+  arms = List.filled_by(100_000, n => {
+    Arm { name: "{n}", value: n >= 90_000, share: if n < 10_000 { 0.01 } else { 0 } }
+  })
+
+  rule = Rule<Bool, Int> { name: "trial", split: Split<Bool>.new("radio-1", arms) }
+  var fleet = Fleet.build([Flag { name: "radio", default: false, rules: [rule] }])
+  fleet.reweigh("radio", "trial", arms.map(arm => (arm.name, Percent.units(Int(arm.value)))))
+  fleet.remove_arm("radio", "trial", "0")
+  fleet = Fleet.from_json(fleet.to_json())
+  for device in 0..1_000_000 {
+    if not is_on(fleet, "radio", device) { panic("an arm at 0% has a device") }
+  }
+}
+
 fn main() {
   start = Clock.monotonic()
   long_chain()
@@ -75,4 +116,8 @@ fn main() {
   Log.line("a layer of 10,000 experiments: done at {Clock.monotonic() - start}")
   million_devices()
   Log.line("a million devices: done at {Clock.monotonic() - start}")
+  many_splits()
+  Log.line("10,000 splits: done at {Clock.monotonic() - start}")
+  many_arms()
+  Log.line("a split of 100,000 arms: done at {Clock.monotonic() - start}")
 }
