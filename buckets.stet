@@ -36,3 +36,26 @@ spec fn bytes_to_hash(purpose: Purpose, salt: Str, key: Str) -> [u8] {
 
   prefix + signed_decimal(salt.bytes.size) + [':'] + salt.bytes + [':'] + key.bytes
 }
+
+internal spec fn covers(spans: [Span], bucket: Int) -> Bool {
+  any span in spans { span.first <= bucket <= span.last }
+}
+
+internal spec fn are_apart(spans: [Span]) -> Bool {
+  every at, span in spans {
+    every earlier in 0..at {
+      spans[earlier].last < span.first or span.last < spans[earlier].first
+    }
+  }
+}
+
+internal proof fn uncovered_span_is_apart(spans: [Span], at: Int) {
+  require 0 <= at < spans.size and are_apart(spans[..at])
+  require every bucket in spans[at].first..=spans[at].last { not covers(spans[..at], bucket) }
+  claim are_apart(spans[..at + 1])
+
+  prove every earlier in 0..at {
+    spans[earlier].last < spans[at].first
+      or covers(spans[..at], max(spans[earlier].first, spans[at].first))
+  }
+}

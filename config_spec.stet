@@ -21,6 +21,10 @@ spec fn has_distinct_rules<Value: Owned, Condition: Owned>(flag: Flag<Value, Con
   }
 }
 
+spec fn has_values_or_splits<Value: Owned, Condition: Owned>(flag: Flag<Value, Condition>) -> Bool {
+  every rule in flag.rules { rule.value_and_split_count() == 1 }
+}
+
 // Each experiment that the flag's rules name is there.
 spec fn has_its_experiments<Value: Owned, Condition: Owned>(
   flag: Flag<Value, Condition>,
@@ -161,6 +165,30 @@ spec fn Config.is_same_but_for_percent(
       @flags.key_at(at) == before.flags.key_at(at)
         and (identical(now, was)
           or (@flags.key_at(at) == flag and now.is_same_but_for_percent(was, rule)))
+    }
+}
+
+// A rule's split, or none if there's no such split.
+internal spec fn Config.split_in(self, flag: Str, rule: Str) -> read Split<Value>? {
+  rules = (try @flags.get(flag)).rules
+  rules[try rules.find_where(each => each.name == rule)].split
+}
+
+// Nothing is different, even in its order, except perhaps what this one rule's split holds.
+spec fn Config.is_same_but_for_split(
+  self,
+  before: Config<Value, Condition>,
+  flag: Str,
+  rule: Str,
+) -> Bool {
+  identical(@layers, before.layers)
+    and @flags.size == before.flags.size
+    and every at in 0..@flags.size {
+      spec now = @flags.value_at(at)
+      spec was = before.flags.value_at(at)
+      @flags.key_at(at) == before.flags.key_at(at)
+        and (identical(now, was)
+          or (@flags.key_at(at) == flag and now.is_same_but_for_split(was, rule)))
     }
 }
 

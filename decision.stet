@@ -27,9 +27,28 @@ pub Exposure is Json
 // The exposures of the flags in `upstream`, in its order, and then that of the flag that was asked
 // for. A prerequisite's counts even if it wasn't met, since its arm still decided what happened.
 pub fn Decision.exposures(self) -> List<Exposure> {
-  var exposures = @upstream.filter_map((_, verdict) => verdict.exposure())
-  if @verdict.exposure() is some(last) { exposures.push(last) }
+  claim never panics
+  claim result == @upstream_exposures(@upstream.size) + @verdict.exposure_list()
+
+  var exposures = List<Exposure>()
+  for at in 0..@upstream.size {
+    invariant exposures == @upstream_exposures(at)
+
+    if @upstream.value_at(at).exposure() is some(exposure) { exposures.push(exposure) }
+  }
+
+  if @verdict.exposure() is some(exposure) { exposures.push(exposure) }
   exposures
+}
+
+// The exposures of the first `count` flags in `upstream`.
+spec fn Decision.upstream_exposures(self, count: Int) -> [Exposure] {
+  if not (0 < count <= @upstream.size) { return [] }
+  @upstream_exposures(count - 1) + @upstream.value_at(count - 1).exposure_list()
+}
+
+spec fn Verdict.exposure_list(self) -> [Exposure] {
+  if @exposure() is some(exposure) { [exposure] } else { [] }
 }
 
 // The value of one flag, and all that led to it.
@@ -43,7 +62,7 @@ pub data Verdict<Value: Owned, Condition: Owned> {
   attempts: List<Attempt<Condition>>,
 }
 
-fn Verdict.exposure(self) -> Exposure? {
+internal fn Verdict.exposure(self) -> Exposure? {
   :rule(rule) = @reason else return none
   matched = try @attempts.last()
   if matched.layer is none and matched.split is none { return none }

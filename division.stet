@@ -1,5 +1,9 @@
 // Which arm of a split holds each bucket. An arm is known here by its position in the split.
-import ./buckets { Bucket, BucketCount, Span, bucket_count }
+part division_spec, proofs/handing_over
+
+import ./buckets {
+  Bucket, BucketCount, Span, are_apart, bucket_count, covers, uncovered_span_is_apart,
+}
 
 // The buckets that follow those of the run before, up to and including `last`.
 data Run { last: Bucket, arm: Size }
@@ -7,15 +11,29 @@ data Run { last: Bucket, arm: Size }
 // This keeps runs, since there may be thousands of splits, and most have only a few. Changes are
 // worked out on a list of every bucket's owner, which is then dropped.
 internal type Division { runs: List<Run> }
+  claim @runs.last()?.last == bucket_count - 1
+  claim are_rising(@runs)
 
 pub Division is Equal
 
 // Each run is as long as it can be, so divisions with the same owners are equal.
 internal fn Division.of(owners: [Size]) -> Division {
   require owners.size == bucket_count
+  claim never panics
+  claim every bucket in 0..bucket_count { result.owner(bucket) == owners[bucket] }
+  claim result.listed() == owners
 
   var runs = List<Run>()
   for bucket, arm in owners {
+    invariant are_rising(runs) and every run in runs { run.last < bucket }
+    invariant every at, run in runs {
+      every each in start_of(runs, at)..=run.last { owners[each] == run.arm }
+    }
+
+    invariant start_of(runs, runs.size) <= bucket
+    invariant bucket < bucket_count or start_of(runs, runs.size) == bucket_count
+    invariant every each in start_of(runs, runs.size)..bucket { owners[each] == owners[bucket] }
+
     if bucket == bucket_count - 1 or owners[bucket + 1] != arm {
       runs.push(Run { last: bucket, arm })
     }
@@ -25,38 +43,124 @@ internal fn Division.of(owners: [Size]) -> Division {
 }
 
 internal fn Division.owner(self, bucket: Bucket) -> Size {
+  claim never panics
+  claim terminates
+  claim any at, run in @runs {
+    start_of(@runs, at) <= bucket <= run.last and result == run.arm
+  }
+
+  claim every at, run in @runs {
+    if start_of(@runs, at) <= bucket <= run.last { result == run.arm }
+  }
+
   @runs[@runs.partition_point(run => run.last < bucket)].arm
 }
 
 // The owner of each bucket.
 internal fn Division.owners(self) -> List<Size> {
+  claim never panics
+  claim result == @listed()
+
   var owners = List<Size>()
-  for run in @runs { owners.grow_to(run.last + 1, run.arm) }
+  for at, run in @runs {
+    invariant owners.size == start_of(@runs, at)
+    invariant every bucket, arm in owners { arm == @owner(bucket) }
+
+    owners.grow_to(run.last + 1, run.arm)
+  }
+
   owners
 }
 
 // The buckets that each arm holds, from the lowest up.
 internal fn Division.spans(self, arm_count: Size) -> List<List<Span>> {
+  proved require every bucket in 0..bucket_count { @owner(bucket) < arm_count }
+  claim never panics
+  claim result.size == arm_count and are_spans_of(result, @listed())
+  claim lists_each_bucket_once(result)
+
   var spans = List.filled(arm_count, List<Span>())
   for at, run in @runs {
+    invariant spans.size == arm_count
+    invariant every held in spans {
+      are_apart(held) and every span in held { span.last < start_of(@runs, at) }
+    }
+
+    invariant every arm, held in spans {
+      every bucket in 0..start_of(@runs, at) { covers(held, bucket) == (@owner(bucket) == arm) }
+    }
+
     first = if at == 0 { 0 } else { @runs[at - 1].last + 1 }
+    prove @owner(run.last) == run.arm
     spans[run.arm].push(Span { first, last: run.last })
   }
 
+  prove every bucket in 0..bucket_count { covers(spans[@owner(bucket)], bucket) }
   spans
 }
 
 // Each bucket's owner, given each arm's buckets. It's none if a bucket is left out or listed twice.
 internal fn owners_from(spans: [List<Span>]) -> List<Size>? {
+  claim never panics
+  claim (result is not none) == lists_each_bucket_once(spans)
+  claim if result is some(owners) { are_spans_of(spans, owners) }
+
   var owners = List<Size>.filled(bucket_count, 0), is_listed = List.filled(bucket_count, false)
   for arm, held in spans {
-    for span in held {
+    invariant owners.size == bucket_count and is_listed.size == bucket_count
+    invariant every each in 0..bucket_count {
+      if is_listed[each] { owners[each] < arm }
+    }
+
+    invariant every done in 0..arm { are_apart(spans[done]) }
+    invariant every done in 0..arm {
+      every each in 0..bucket_count {
+        covers(spans[done], each) == (is_listed[each] and owners[each] == done)
+      }
+    }
+
+    spec owners_before = owners
+    spec listed_before = is_listed
+    for at, span in held {
+      invariant owners.size == bucket_count and is_listed.size == bucket_count
+      invariant are_apart(held[..at])
+      invariant every each in 0..bucket_count {
+        if covers(held[..at], each) {
+          not listed_before[each] and is_listed[each] and owners[each] == arm
+        } else {
+          is_listed[each] == listed_before[each] and owners[each] == owners_before[each]
+        }
+      }
+
       for bucket in span.first..=span.last {
+        invariant owners.size == bucket_count and is_listed.size == bucket_count
+        invariant every each in 0..bucket_count {
+          if covers(held[..at], each) or span.first <= each < bucket {
+            not listed_before[each] and is_listed[each] and owners[each] == arm
+          } else {
+            is_listed[each] == listed_before[each] and owners[each] == owners_before[each]
+          }
+        }
+
+        invariant every each in span.first..bucket { not covers(held[..at], each) }
+
+        prove if covers(held[..at], bucket) { not are_apart(held) }
+        prove covers(held, bucket)
+        prove if listed_before[bucket] {
+          owners_before[bucket] < arm and covers(spans[owners_before[bucket]], bucket)
+        }
+
         if is_listed[bucket] { return none }
         is_listed[bucket] = true
         owners[bucket] = arm
       }
+
+      proof uncovered_span_is_apart(held, at)
     }
+  }
+
+  prove every bucket in 0..bucket_count {
+    if is_listed[bucket] { covers(spans[owners[bucket]], bucket) }
   }
 
   if is_listed.has(false) { none } else { owners }
@@ -64,35 +168,106 @@ internal fn owners_from(spans: [List<Span>]) -> List<Size>? {
 
 // How many buckets each arm holds.
 internal fn tally(owners: [Size], arm_count: Size) -> List<BucketCount> {
+  proved require owners.size == bucket_count and every arm in owners { arm < arm_count }
+  claim never panics
+  claim result.size == arm_count and is_tally_of(result, owners)
+
   var counts = List<BucketCount>.filled(arm_count, 0)
-  for arm in owners { counts[arm] += 1 }
+  for done, arm in owners {
+    invariant counts.size == arm_count and is_tally_of(counts, owners[..done])
+
+    counts[arm] += 1
+  }
+
   counts
 }
 
 // Takes each arm from the number of buckets that it holds to the number that's wanted. One that
 // shrinks gives up its highest. Those that grow, in order, each take the lowest of what's given up.
 internal fn hand_over(edit owners: List<Size>, held: [BucketCount], wanted: [BucketCount]) {
+  proved require owners.size == bucket_count and is_tally_of(held, owners)
+  proved require wanted.size == held.size and wanted.sum() == bucket_count
+  claim never panics
+  claim owners.size == bucket_count and is_tally_of(wanted, owners)
+  claim is_handed_over(old owners, owners, held, wanted)
+
   var spare = excess(held, wanted)
-  var takers = lay_out(excess(wanted, held))
+  needed = excess(wanted, held)
+  prove spare.sum() == needed.sum() and needed.sum() <= bucket_count by {
+    excesses_balance(held, wanted, spare, needed)
+  }
+
+  var takers = lay_out(needed)
 
   // Going down from the top, the highest bucket that's given up meets the last arm that grows.
   for bucket in reverse 0..owners.size {
+    invariant owners.size == bucket_count and spare.size == held.size
+    invariant every low in 0..bucket { owners[low] == (old owners)[low] }
+    invariant every arm in owners { arm < held.size }
+    invariant takers.size == spare.sum() and is_rising(takers)
+    invariant every arm in takers { arm < held.size and wanted[arm] > held[arm] }
+    invariant every arm, left in spare { left == 0 or wanted[arm] < held[arm] }
+    invariant every arm, left in spare { left <= (old owners)[..bucket].count(each => each == arm) }
+    invariant every arm, left in spare {
+      owners.count(each => each == arm) - left + takers.count(each => each == arm) == wanted[arm]
+    }
+
+    invariant every high in bucket..bucket_count {
+      spec was = (old owners)[high]
+      spec now = owners[high]
+      if now == was {
+        spare[was] == 0
+      } else {
+        wanted[was] < held[was] and wanted[now] > held[now] and every arm in takers { arm <= now }
+      }
+    }
+
+    invariant every low in bucket..bucket_count {
+      if owners[low] != (old owners)[low] {
+        every high in low..bucket_count {
+          if owners[high] == (old owners)[high] {
+            owners[high] != (old owners)[low]
+          } else {
+            owners[low] <= owners[high]
+          }
+        }
+      }
+    }
+
     giver = owners[bucket]
     if spare[giver] > 0 {
+      prove takers.size > 0
       spare[giver] -= 1
       owners[bucket] = takers.pop() else panic("as many buckets are wanted as are given up")
     }
   }
+
+  prove every left in spare { left == 0 }
+  prove takers.size == 0
 }
 
 // By how much each count is above the other list's, or 0 if it isn't.
 fn excess(counts: [BucketCount], others: [BucketCount]) -> List<BucketCount> {
+  proved require others.size == counts.size
+  claim never panics
+  claim result.size == counts.size
+  claim every arm, count in counts { result[arm] == max(count - others[arm], 0) }
+
   List.filled_by(counts.size, arm => max(counts[arm] - others[arm], 0))
 }
 
 // Lists each arm as many times as its count says, in the arms' order.
 internal fn lay_out(counts: [BucketCount]) -> List<Size> {
+  proved require counts.sum() <= bucket_count
+  claim never panics
+  claim is_tally_of(counts, result) and is_rising(result)
+
   var arms = List<Size>()
-  for arm, count in counts { arms.grow_by(count, arm) }
+  for arm, count in counts {
+    invariant is_tally_of(counts[..arm], arms) and is_rising(arms)
+
+    arms.grow_by(count, arm)
+  }
+
   arms
 }

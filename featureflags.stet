@@ -57,6 +57,7 @@ pub type Config<Value: Owned, Condition: Owned> {
   claim every name, layer in @layers { layer.name == name }
   claim every name, flag in @flags { flag.name == name }
   claim every _, flag in @flags { has_distinct_rules(flag) }
+  claim every _, flag in @flags { has_values_or_splits(flag) }
   claim every _, flag in @flags { has_its_experiments(flag, @layers) }
 
 // Checks flags, which may be in any order, and the layers that their experiments are in.
@@ -127,7 +128,7 @@ fn check_rules<Value: Owned, Condition: Owned>(
   layers: Map<Text, Layer>,
 ) fails ConfigError {
   claim if succeeds {
-    has_distinct_rules(flag) and has_its_experiments(flag, layers)
+    has_distinct_rules(flag) and has_values_or_splits(flag) and has_its_experiments(flag, layers)
   }
 
   claim if fails problem {
@@ -274,6 +275,13 @@ pub fn Config.grow(edit self, layer: Str, experiment: Str, percent: Percent) fai
 
 // Each arm of a rule's split with its share, in the split's order.
 pub fn Config.shares(self, flag: Str, rule: Str) -> List<(Text, Percent)> fails SplitError {
+  claim never panics
+  claim succeeds == (@split_in(flag, rule) is not none)
+  claim if succeeds and @split_in(flag, rule) is some(split) {
+    result.size == split.arms.size
+      and every at, arm in split.arms { result[at].0 == arm.name and result[at].1 == arm.share }
+  }
+
   @split_of(flag, rule).arms.map(arm => (arm.name, arm.share))
 }
 
@@ -286,17 +294,55 @@ pub fn Config.reweigh<Value: Owned + Copy, Condition: Owned>(
   rule: Str,
   shares: [(Text, Percent)],
 ) fails SplitError {
+  claim never panics
+  claim succeeds == ((old self).split_in(flag, rule) is some(before) and before.can_reweigh(shares))
+  claim if fails {
+    identical(self, old self)
+  } else {
+    (old self).split_in(flag, rule) is some(before)
+      and @split_in(flag, rule) is some(after)
+      and after.is_reweighed_from(before, shares)
+  }
+
+  claim @is_same_but_for_split(old self, flag, rule)
+
   @split_of(flag, rule).reweigh(shares)
 }
 
 // Adds an arm to a rule's split, last and at 0%, which moves nobody.
 pub fn Config.add_arm(edit self, flag: Str, rule: Str, arm: Str, take value: Value)
     fails SplitError {
+  claim never panics
+  claim succeeds == ((old self).split_in(flag, rule) is some(before) and before.share(arm) is none)
+  claim if fails {
+    identical(self, old self)
+  } else {
+    (old self).split_in(flag, rule) is some(before)
+      and @split_in(flag, rule) is some(after)
+      and after.moved_nobody(before)
+      and after.has_added(before, arm, old value)
+  }
+
+  claim @is_same_but_for_split(old self, flag, rule)
+
   @split_of(flag, rule).add(arm, value)
 }
 
 // Removes an arm that's at 0% from a rule's split, which moves nobody.
 pub fn Config.remove_arm(edit self, flag: Str, rule: Str, arm: Str) fails SplitError {
+  claim never panics
+  claim succeeds == ((old self).split_in(flag, rule) is some(before) and before.share(arm) == 0)
+  claim if fails {
+    identical(self, old self)
+  } else {
+    (old self).split_in(flag, rule) is some(before)
+      and @split_in(flag, rule) is some(after)
+      and after.moved_nobody(before)
+      and after.has_removed(before, arm)
+  }
+
+  claim @is_same_but_for_split(old self, flag, rule)
+
   @split_of(flag, rule).remove(arm)
 }
 

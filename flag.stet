@@ -47,6 +47,7 @@ internal fn Flag.decide<Value: Owned + Copy + Equal, Condition: Owned + Copy>(
 ) -> Verdict<Value, Condition> {
   proved require every each in @prerequisites { upstream.has(each.flag) }
   proved require every rule in @rules { rule.has_its_layer(layers) }
+  proved require every rule in @rules { rule.value_and_split_count() == 1 }
   claim never panics
   claim @calls_for(result, upstream, layers, key, holds, hash)
 

@@ -191,6 +191,20 @@ internal spec fn Flag.is_same_but_for_percent<Value: Owned, Condition: Owned>(
     }
 }
 
+// Nothing is different, except perhaps what this rule's split holds.
+internal spec fn Flag.is_same_but_for_split<Value: Owned, Condition: Owned>(
+  self,
+  before: Flag<Value, Condition>,
+  rule: Str,
+) -> Bool {
+  identical(self, Flag { ..before, rules: @rules })
+    and @rules.size == before.rules.size
+    and every at, was in before.rules {
+      identical(@rules[at], was)
+        or (was.name == rule and identical(@rules[at], Rule { ..was, split: @rules[at].split }))
+    }
+}
+
 internal spec fn Flag.needs<Value: Owned, Condition: Owned>(self, other: Str) -> Bool {
   any each in @prerequisites { each.flag == other }
 }

@@ -1,7 +1,10 @@
 // A layer's buckets, and the experiments that hold them.
 part saved_layer, proofs/loading
 
-import ./buckets { Bucket, BucketCount, Percent, Span, bucket_count, buckets_in, percent_of }
+import ./buckets {
+  Bucket, BucketCount, Percent, Span, are_apart, bucket_count, buckets_in, covers, percent_of,
+  uncovered_span_is_apart,
+}
 import ./errors { LayerError }
 
 // Experiments that mustn't share a subject. Each subject has one bucket in a layer, and each bucket

@@ -1,6 +1,6 @@
 // Rules about several calls. This file is only here for its proofs, and users can't import it.
-import ./buckets { bucket_count }
-import ./featureflags { Config, Decision, Experiment, Flag, Layer, Percent }
+import ./buckets { bucket_count, bucket_of }
+import ./featureflags { Arm, Config, Decision, Experiment, Flag, Layer, Percent, Split, Verdict }
 import ./prerequisites { next_around }
 
 // Stands for any functions that a user could pass.
@@ -51,6 +51,10 @@ spec fn is_sound(flags: [Flag<Int, Int>], layers: [Layer], ranks: Map<Text, Int>
     }
   }
 
+  gives_one_thing = every flag in flags {
+    every rule in flag.rules { (rule.value is none) != (rule.split is none) }
+  }
+
   has_experiments = every flag in flags {
     every rule in flag.rules {
       if rule.experiment is some(used) {
@@ -68,7 +72,12 @@ spec fn is_sound(flags: [Flag<Int, Int>], layers: [Layer], ranks: Map<Text, Int>
     }
   }
 
-  layers_differ and flags_differ and rules_differ and has_experiments and has_prerequisites
+  layers_differ
+    and flags_differ
+    and rules_differ
+    and gives_one_thing
+    and has_experiments
+    and has_prerequisites
 }
 
 spec fn rank_of(flag: Str, ranks: Map<Text, Int>) -> Int { ranks.get(flag) else 0 }
@@ -247,4 +256,115 @@ pub proof fn saved_layer_comes_back(layer: Layer) {
     and loaded.salt == layer.salt
     and loaded.experiments.keys() == layer.experiments.keys()
     and every bucket in 0..bucket_count { loaded.owner(bucket) == layer.owner(bucket) }
+}
+
+// A split's saved form is always accepted, and gives back the same split, bucket for bucket.
+pub proof fn saved_split_comes_back(split: Split<Int>) {
+  claim Split<Int>.from_stand_in(split.stand_in()) is some(loaded)
+    and loaded.salt == split.salt
+    and loaded.arms == split.arms
+    and every bucket in 0..bucket_count { loaded.owner(bucket) == split.owner(bucket) }
+
+  split.saved_form_fixes_it(split.stand_in())
+}
+
+pub proof fn each_arm_holds_its_share(split: Split<Int>) {
+  claim every bucket in 0..bucket_count { split.arms.has(split.owner(bucket)) }
+  claim every arm in split.arms {
+    range_list(0, 10_000).count(bucket => split.owner(bucket).name == arm.name) == arm.share.units
+  }
+}
+
+// Every call that changes a configuration.
+pub type Change =
+  | widen(flag: Text, rule: Text, percent: Percent)
+  | grow(layer: Text, experiment: Text, percent: Percent)
+  | reweigh(flag: Text, rule: Text, shares: List<(Text, Percent)>)
+  | add_arm(flag: Text, rule: Text, arm: Text, value: Int)
+  | remove_arm(flag: Text, rule: Text, arm: Text)
+
+// A subject's arm in any split stays the same, unless that split is reweighed. It can then only go
+// from an arm that shrank to one that grew.
+pub fn only_reweighing_changes_an_arm(
+  edit config: Config<Int, Int>,
+  change: Change,
+  watched: (Str, Str),
+  key: Str,
+  hooks: Hooks,
+) {
+  claim if (old config).split_in(watched.0, watched.1) is some(before) {
+    config.split_in(watched.0, watched.1) is some(after) and {
+      spec was = arm_of(key, before, hooks)
+      spec now = arm_of(key, after, hooks)
+      (now.name == was.name and now.value == was.value)
+        or (change is :reweigh(flag, rule, _)
+          and flag == watched.0
+          and rule == watched.1
+          and after.share(was.name) is some(shrunk)
+          and shrunk < was.share
+          and before.share(now.name) is some(small)
+          and small < now.share)
+    }
+  }
+
+  match change {
+    :widen(flag, rule, percent) => config.widen(flag, rule, percent)
+    :grow(layer, experiment, percent) => config.grow(layer, experiment, percent)
+    :reweigh(flag, rule, shares) => config.reweigh(flag, rule, shares)
+    :add_arm(flag, rule, arm, value) => config.add_arm(flag, rule, arm, value)
+    :remove_arm(flag, rule, arm) => config.remove_arm(flag, rule, arm)
+  }
+}
+
+spec fn arm_of(key: Str, split: Split<Int>, hooks: Hooks) -> Arm<Int> {
+  split.owner(bucket_of(:split, split.salt, key, bytes => hooks.hash(bytes)))
+}
+
+// Each flag in a decision has an exposure just if an experiment or an arm gave it its value.
+pub fn exposures_are_real(
+  config: Config<Int, Int>,
+  flag: Str,
+  context: Int,
+  hooks: Hooks,
+) -> Decision<Int, Int> {
+  claim if succeeds { has_real_exposure(result.verdict, config, context, hooks) }
+  claim if succeeds {
+    every _, verdict in result.upstream { has_real_exposure(verdict, config, context, hooks) }
+  }
+
+  decision = decide(config, flag, context, hooks)
+  prove has_right_upstream(decision, config, context, hooks)
+  decision
+}
+
+spec fn has_real_exposure(
+  verdict: Verdict<Int, Int>,
+  config: Config<Int, Int>,
+  context: Int,
+  hooks: Hooks,
+) -> Bool {
+  :rule(name) = verdict.reason else return verdict.exposure() is none
+  flag = config.flags.get(verdict.flag) else return false
+  rule = flag.rules.get(verdict.attempts.size - 1) else return false
+  exposure = verdict.exposure()
+    else return rule.name == name and rule.experiment is none and rule.split is none
+  key = hooks.key_of(context)
+
+  names_its_arm = match rule.split {
+    none => exposure.arm is none and rule.experiment is not none
+    some(split) => key is some(known)
+      and exposure.arm == arm_of(known, split, hooks).name
+      and verdict.value == arm_of(known, split, hooks).value
+  }
+
+  exposure.flag == flag.name
+    and exposure.rule == name
+    and rule.name == name
+    and exposure.experiment == rule.experiment
+    and names_its_arm
+    and if rule.experiment is some(experiment) {
+      experiment.has(key, config.layers, bytes => hooks.hash(bytes))
+    } else {
+      true
+    }
 }

@@ -48,6 +48,8 @@ fn rule_to_saved<Value: Owned + Json, Condition: Owned + Json>(
   rule: Rule<Value, Condition>,
   flag: Str,
 ) -> SavedRule fails TooDeep | json.Error {
+  claim if succeeds { is_same_rule(rule, result) }
+
   SavedRule {
     name: rule.name,
     value: if rule.value is some(value) { to_raw(value, flag, "value") } else { null() },
@@ -77,6 +79,8 @@ fn rule_from_saved<Value: Owned + Json, Condition: Owned + Json>(
   rule: SavedRule,
   flag: Str,
 ) -> Rule<Value, Condition> fails json.Error {
+  claim if succeeds { is_same_rule(result, rule) }
+
   // Without a split, null is a value like any other. With one, `build` refuses anything else.
   has_value = rule.split is none or rule.value != null()
 
@@ -126,10 +130,21 @@ internal spec fn has_same_targeting<Value: Owned, Condition: Owned>(
     flag.prerequisites[at].flag == each.flag
   }
 
-  flag.name == saved.name and needs_the_same and every at, rule in saved.rules {
-    flag.rules[at].name == rule.name
-      and flag.rules[at].when.size == rule.when.size
-      and flag.rules[at].experiment == rule.experiment
-      and flag.rules[at].rollout == rule.rollout
-  }
+  flag.name == saved.name
+    and needs_the_same
+    and every at, rule in saved.rules { is_same_rule(flag.rules[at], rule) }
+}
+
+spec fn is_same_rule<Value: Owned, Condition: Owned>(
+  rule: Rule<Value, Condition>,
+  saved: SavedRule,
+) -> Bool {
+  rule.name == saved.name
+    and rule.when.size == saved.when.size
+    and rule.experiment == saved.experiment
+    and rule.rollout == saved.rollout
+    and match rule.split {
+      none => saved.split is none
+      some(split) => saved.split is some(other) and split.has_same_arms(other)
+    }
 }

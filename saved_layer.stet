@@ -105,15 +105,3 @@ spec fn lists_no_bucket_twice(experiments: Map<Text, List<Span>>) -> Bool {
     }
   }
 }
-
-spec fn covers(spans: [Span], bucket: Int) -> Bool {
-  any span in spans { span.first <= bucket <= span.last }
-}
-
-spec fn are_apart(spans: [Span]) -> Bool {
-  every at, span in spans {
-    every earlier in 0..at {
-      spans[earlier].last < span.first or span.last < spans[earlier].first
-    }
-  }
-}

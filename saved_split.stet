@@ -9,15 +9,23 @@ pub Split<Value: Owned + Copy> is StandIn {
   rejection = "must list each bucket exactly once, and no arm twice"
 
   fn stand_in(self) -> SavedSplit<Value> {
+    claim never panics
+    claim @is_saved_as(result) and is_sound(result)
+
     spans = @division.spans(@arms.size)
     arms = List.filled_by(@arms.size, at => {
       SavedArm { name: @arms[at].name, value: @arms[at].value, buckets: spans[at] }
     })
 
+    prove arms.map(arm => arm.buckets) == spans
     SavedSplit { salt: @salt, arms }
   }
 
   fn from_stand_in(take saved: SavedSplit<Value>) -> Split<Value>? {
+    claim never panics
+    claim (result is not none) == is_sound(old saved)
+    claim if result is some(loaded) { loaded.is_saved_as(old saved) }
+
     owners = try owners_from(saved.arms.map(arm => arm.buckets))
     counts = tally(owners, saved.arms.size)
     arms = List.filled_by(saved.arms.size, at => {
@@ -26,5 +34,40 @@ pub Split<Value: Owned + Copy> is StandIn {
 
     if repeated_name(arms) is not none { return none }
     Split { salt: saved.salt, arms, division: Division.of(owners) }
+  }
+}
+
+// The two have the same salt and arms, and each arm has the same buckets.
+spec fn Split.is_saved_as(self, saved: SavedSplit<Value>) -> Bool {
+  @salt == saved.salt
+    and @arms.size == saved.arms.size
+    and are_spans_of(saved.arms.map(arm => arm.buckets), @division.listed())
+    and every at, arm in saved.arms {
+      @arms[at].name == arm.name and identical(@arms[at].value, arm.value)
+    }
+}
+
+spec fn is_sound<Value: Owned>(saved: SavedSplit<Value>) -> Bool {
+  lists_each_bucket_once(saved.arms.map(arm => arm.buckets)) and every at, arm in saved.arms {
+    every earlier in 0..at { saved.arms[earlier].name != arm.name }
+  }
+}
+
+// Only one split is saved in any one form.
+internal proof fn Split.saved_form_fixes_it<Value: Owned + Copy>(self, saved: SavedSplit<Value>) {
+  require @is_saved_as(saved)
+  claim if Split<Value>.from_stand_in(saved) is some(loaded) {
+    loaded.division.listed() == @division.listed() and identical(loaded.arms, @arms)
+  }
+
+  if Split<Value>.from_stand_in(saved) is some(loaded) {
+    prove every bucket in 0..bucket_count {
+      covers(saved.arms[@division.listed()[bucket]].buckets, bucket)
+    }
+
+    prove loaded.division.listed() == @division.listed()
+    prove every at, arm in @arms {
+      counts_of(loaded.arms)[at] == counts_of(@arms)[at] and identical(loaded.arms[at], arm)
+    }
   }
 }

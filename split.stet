@@ -1,8 +1,13 @@
 // A split's arms, and the buckets that they hold.
-part saved_split
+part saved_split, split_spec
 
-import ./buckets { Bucket, BucketCount, Percent, Span, bucket_count, buckets_in, percent_of }
-import ./division { Division, hand_over, lay_out, owners_from, tally }
+import ./buckets {
+  Bucket, BucketCount, Percent, Span, bucket_count, buckets_in, covers, percent_of,
+}
+import ./division {
+  Division, are_spans_of, hand_over, is_handed_over, is_rising, is_tally_of, lay_out,
+  lists_each_bucket_once, owners_from, tally,
+}
 import ./errors { SplitError, Total }
 
 pub data Arm<Value: Owned> { name: Text, value: Value, share: Percent }
@@ -14,6 +19,9 @@ pub type Split<Value: Owned> {
   pub readonly arms: List<Arm<Value>>,
   division: Division,
 }
+  claim has_distinct_arms(@arms)
+  // Every bucket belongs to one of the arms, and each arm holds exactly its share.
+  claim is_tally_of(counts_of(@arms), @division.listed())
 
 pub Split is Equal
 
@@ -29,18 +37,34 @@ pub Split<Value: Owned + Shown> is Shown {
 // shares have to add up to 100.
 pub fn Split.new<Value: Owned + Copy>(salt: Str, arms: [Arm<Value>]) -> Split<Value>
     fails SplitError {
+  claim never panics
+  claim succeeds == (has_distinct_arms(arms) and arms.sum(arm => arm.share.units) == 10_000)
+  claim if succeeds {
+    result.salt == salt and identical(result.arms[..], arms) and is_rising(result.division.listed())
+  }
+
   if repeated_name(arms) is some(name) { fail :duplicate_arm(name) }
   check_total(arms)
   Split { salt, arms, division: Division.of(lay_out(bucket_counts(arms))) }
 }
 
 // The arm that holds a bucket.
-pub fn Split.owner(self, bucket: Bucket) -> read Arm<Value> { @arms[@division.owner(bucket)] }
+pub fn Split.owner(self, bucket: Bucket) -> read Arm<Value> {
+  claim never panics
+
+  prove @division.listed()[bucket] < @arms.size
+  @arms[@division.owner(bucket)]
+}
 
 // Gives every arm its new share. Only the buckets that a shrinking arm gives up change hands.
 internal fn Split.reweigh<Value: Owned + Copy>(edit self, shares: [(Text, Percent)])
     fails SplitError {
+  claim never panics
+  claim succeeds == (old self).can_reweigh(shares)
+  claim if fails { identical(self, old self) } else { @is_reweighed_from(old self, shares) }
+
   arms = with_shares(@arms, shares)
+  prove counts_of(arms) == @arms.map(arm => asked_for(shares, arm.name))
   check_total(arms)
 
   var owners = @division.owners()
@@ -54,9 +78,20 @@ fn with_shares<Value: Owned + Copy>(
   arms: [Arm<Value>],
   shares: [(Text, Percent)],
 ) -> List<Arm<Value>> fails SplitError {
+  claim never panics
+  claim succeeds == names_each_arm_once(shares, arms)
+  claim if succeeds { has_shares(result, arms, shares) }
+
   names = Set.of(arms.map(arm => arm.name))
   var given = Map<Text, Percent>()
-  for (name, share) in shares {
+  for done, (name, share) in shares {
+    invariant given.size == done
+    invariant every at in 0..done {
+      given.key_at(at) == shares[at].0
+        and given.value_at(at) == shares[at].1
+        and names.has(shares[at].0)
+    }
+
     if not names.has(name) { fail :unknown_arm(name) }
     if given.has(name) { fail :duplicate_arm(name) }
     given[name] = share
@@ -69,11 +104,21 @@ fn with_shares<Value: Owned + Copy>(
 }
 
 internal fn Split.add(edit self, name: Str, take value: Value) fails SplitError {
+  claim never panics
+  claim succeeds == ((old self).share(name) is none)
+  claim if fails { identical(self, old self) } else { @has_added(old self, name, old value) }
+  claim @moved_nobody(old self)
+
   if @arms.any(arm => arm.name == name) { fail :duplicate_arm(name) }
   @arms.push(Arm { name, value, share: 0 })
 }
 
 internal fn Split.remove(edit self, name: Str) fails SplitError {
+  claim never panics
+  claim succeeds == ((old self).share(name) == 0)
+  claim if fails { identical(self, old self) } else { @has_removed(old self, name) }
+  claim @moved_nobody(old self)
+
   at = @arms.find_where(arm => arm.name == name) else fail :unknown_arm(name)
   if @arms[at].share > 0 { fail :arm_has_share(name, @arms[at].share) }
 
@@ -87,13 +132,20 @@ internal fn Split.convert<Value: Owned, NewValue: Owned, E>(
   self,
   new_value: fn(Value) -> NewValue fails E,
 ) -> Split<NewValue> fails E {
+  claim if succeeds { result.has_same_arms(self) }
+
   arms = @arms.map(arm => Arm { name: arm.name, value: new_value(arm.value), share: arm.share })
   Split { salt: @salt, arms, division: @division }
 }
 
 fn repeated_name<Value: Owned>(arms: [Arm<Value>]) -> Text? {
+  claim never panics
+  claim (result is none) == has_distinct_arms(arms)
+
   var names = Set<Text>()
-  for arm in arms {
+  for done, arm in arms {
+    invariant names.size == done and every at in 0..done { names.key_at(at) == arms[at].name }
+
     if not names.add(arm.name) { return arm.name }
   }
 
@@ -101,6 +153,8 @@ fn repeated_name<Value: Owned>(arms: [Arm<Value>]) -> Text? {
 }
 
 fn bucket_counts<Value: Owned>(arms: [Arm<Value>]) -> List<BucketCount> {
+  claim result == counts_of(arms)
+
   arms.map(arm => buckets_in(arm.share))
 }
 

@@ -21,14 +21,3 @@ spec fn Layer.took_if(
     @owner(bucket) == before.owner(bucket)
   }
 }
-
-proof fn uncovered_span_is_apart(spans: [Span], at: Int) {
-  require 0 <= at < spans.size and are_apart(spans[..at])
-  require every bucket in spans[at].first..=spans[at].last { not covers(spans[..at], bucket) }
-  claim are_apart(spans[..at + 1])
-
-  prove every earlier in 0..at {
-    spans[earlier].last < spans[at].first
-      or covers(spans[..at], max(spans[earlier].first, spans[at].first))
-  }
-}
