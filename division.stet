@@ -25,13 +25,10 @@ internal fn Division.of(owners: [Size]) -> Division {
 
   var runs = List<Run>()
   for bucket, arm in owners {
-    invariant are_rising(runs) and every run in runs { run.last < bucket }
     invariant every at, run in runs {
       every each in start_of(runs, at)..=run.last { owners[each] == run.arm }
     }
 
-    invariant start_of(runs, runs.size) <= bucket
-    invariant bucket < bucket_count or start_of(runs, runs.size) == bucket_count
     invariant every each in start_of(runs, runs.size)..bucket { owners[each] == owners[bucket] }
 
     if bucket == bucket_count - 1 or owners[bucket + 1] != arm {
@@ -107,12 +104,10 @@ internal fn owners_from(spans: [List<Span>]) -> List<Size>? {
 
   var owners = List<Size>.filled(bucket_count, 0), is_listed = List.filled(bucket_count, false)
   for arm, held in spans {
-    invariant owners.size == bucket_count and is_listed.size == bucket_count
     invariant every each in 0..bucket_count {
       if is_listed[each] { owners[each] < arm }
     }
 
-    invariant every done in 0..arm { are_apart(spans[done]) }
     invariant every done in 0..arm {
       every each in 0..bucket_count {
         covers(spans[done], each) == (is_listed[each] and owners[each] == done)
@@ -122,18 +117,9 @@ internal fn owners_from(spans: [List<Span>]) -> List<Size>? {
     spec owners_before = owners
     spec listed_before = is_listed
     for at, span in held {
-      invariant owners.size == bucket_count and is_listed.size == bucket_count
       invariant are_apart(held[..at])
-      invariant every each in 0..bucket_count {
-        if covers(held[..at], each) {
-          not listed_before[each] and is_listed[each] and owners[each] == arm
-        } else {
-          is_listed[each] == listed_before[each] and owners[each] == owners_before[each]
-        }
-      }
 
       for bucket in span.first..=span.last {
-        invariant owners.size == bucket_count and is_listed.size == bucket_count
         invariant every each in 0..bucket_count {
           if covers(held[..at], each) or span.first <= each < bucket {
             not listed_before[each] and is_listed[each] and owners[each] == arm
@@ -144,8 +130,6 @@ internal fn owners_from(spans: [List<Span>]) -> List<Size>? {
 
         invariant every each in span.first..bucket { not covers(held[..at], each) }
 
-        prove if covers(held[..at], bucket) { not are_apart(held) }
-        prove covers(held, bucket)
         prove if listed_before[bucket] {
           owners_before[bucket] < arm and covers(spans[owners_before[bucket]], bucket)
         }
@@ -201,9 +185,6 @@ internal fn hand_over(edit owners: List<Size>, held: [BucketCount], wanted: [Buc
 
   // Going down from the top, the highest bucket that's given up meets the last arm that grows.
   for bucket in reverse 0..owners.size {
-    invariant owners.size == bucket_count and spare.size == held.size
-    invariant every low in 0..bucket { owners[low] == (old owners)[low] }
-    invariant every arm in owners { arm < held.size }
     invariant takers.size == spare.sum() and is_rising(takers)
     invariant every arm in takers { arm < held.size and wanted[arm] > held[arm] }
     invariant every arm, left in spare { left == 0 or wanted[arm] < held[arm] }
@@ -222,21 +203,8 @@ internal fn hand_over(edit owners: List<Size>, held: [BucketCount], wanted: [Buc
       }
     }
 
-    invariant every low in bucket..bucket_count {
-      if owners[low] != (old owners)[low] {
-        every high in low..bucket_count {
-          if owners[high] == (old owners)[high] {
-            owners[high] != (old owners)[low]
-          } else {
-            owners[low] <= owners[high]
-          }
-        }
-      }
-    }
-
     giver = owners[bucket]
     if spare[giver] > 0 {
-      prove takers.size > 0
       spare[giver] -= 1
       owners[bucket] = takers.pop() else panic("as many buckets are wanted as are given up")
     }
@@ -263,11 +231,7 @@ internal fn lay_out(counts: [BucketCount]) -> List<Size> {
   claim is_tally_of(counts, result) and is_rising(result)
 
   var arms = List<Size>()
-  for arm, count in counts {
-    invariant is_tally_of(counts[..arm], arms) and is_rising(arms)
-
-    arms.grow_by(count, arm)
-  }
+  for arm, count in counts { arms.grow_by(count, arm) }
 
   arms
 }

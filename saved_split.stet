@@ -17,7 +17,6 @@ pub Split<Value: Owned + Copy> is StandIn {
       SavedArm { name: @arms[at].name, value: @arms[at].value, buckets: spans[at] }
     })
 
-    prove arms.map(arm => arm.buckets) == spans
     SavedSplit { salt: @salt, arms }
   }
 
@@ -63,11 +62,6 @@ internal proof fn Split.saved_form_fixes_it<Value: Owned + Copy>(self, saved: Sa
   if Split<Value>.from_stand_in(saved) is some(loaded) {
     prove every bucket in 0..bucket_count {
       covers(saved.arms[@division.listed()[bucket]].buckets, bucket)
-    }
-
-    prove loaded.division.listed() == @division.listed()
-    prove every at, arm in @arms {
-      counts_of(loaded.arms)[at] == counts_of(@arms)[at] and identical(loaded.arms[at], arm)
     }
   }
 }

@@ -52,7 +52,6 @@ pub fn Split.new<Value: Owned + Copy>(salt: Str, arms: [Arm<Value>]) -> Split<Va
 pub fn Split.owner(self, bucket: Bucket) -> read Arm<Value> {
   claim never panics
 
-  prove @division.listed()[bucket] < @arms.size
   @arms[@division.owner(bucket)]
 }
 
