@@ -51,6 +51,7 @@ pub fn Split.new<Value: Owned + Copy>(salt: Str, arms: [Arm<Value>]) -> Split<Va
 // The arm that holds a bucket.
 pub fn Split.owner(self, bucket: Bucket) -> read Arm<Value> {
   claim never panics
+  claim identical(result, @arms[@division.listed()[bucket]])
 
   @arms[@division.owner(bucket)]
 }
