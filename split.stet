@@ -25,14 +25,6 @@ pub type Split<Value: Owned> {
 
 pub Split is Equal
 
-// Without this, no rule or flag could be printed, even one that has no split.
-pub Split<Value: Owned + Shown> is Shown {
-  fn text(self) -> Text {
-    arms = @arms.map(arm => "{arm.name} is {arm.value} for {arm.share}%")
-    "split {@salt} ({arms.join(", ")})"
-  }
-}
-
 // The arms hold consecutive buckets from 0, in their order. Their names have to differ, and their
 // shares have to add up to 100.
 pub fn Split.new<Value: Owned + Copy>(salt: Str, arms: [Arm<Value>]) -> Split<Value>

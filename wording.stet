@@ -53,3 +53,15 @@ fn Attempt.words<Condition: Owned + Shown>(self) -> Text {
 
   words
 }
+
+pub Exposure is Shown {
+  fn text(self) -> Text {
+    var words = "flag {@flag}, rule {@rule}"
+    if @experiment is some(experiment) {
+      words.add(", experiment {experiment.name} of layer {experiment.layer}")
+    }
+
+    if @arm is some(arm) { words.add(", arm {arm}") }
+    words
+  }
+}

@@ -74,3 +74,9 @@ test "exposures can be logged as JSON" {
     == `[{"flag":"checkout","rule":"designs","experiment":{"layer":"pages","name":"fast-lane"},"arm":"b"},`
       + `{"flag":"banner","rule":"bold","experiment":{"layer":"copy","name":"urgent"}}]`
 }
+
+test "exposures can be logged as text" {
+  expect "{in_fast_lane("b")}"
+    == `flag checkout, rule designs, experiment fast-lane of layer pages, arm b`
+  expect "{saw_banner}" == `flag banner, rule bold, experiment urgent of layer copy`
+}

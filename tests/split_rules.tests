@@ -88,9 +88,3 @@ test "a rule needs a value or a split, and can't have both" {
   flag.rules[0] = Rule { name: "designs" }
   expect ShopConfig.build([flag]) fails :no_value_or_split("checkout", "designs")
 }
-
-test "a flag can be printed, with its splits" {
-  expect "{checkout()}".contains(
-    "split designs-1 (a is classic for 50.00%, b is one_page for 30.00%, c is express for 20.00%)"
-  )
-}
