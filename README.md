@@ -1,5 +1,5 @@
 # featureflags
-Typed feature flags that give the reason for every decision. A flag picks a value of your own type by its prerequisites, its ordered rules and its default. A rule can be limited to a percentage rollout, which widens without dropping anyone, or to an experiment, which shares no subject with the others in its layer.
+Typed feature flags that give the reason for every decision. A flag picks a value of your own type by its prerequisites, its ordered rules and its default. A rule can be limited to a percentage rollout, which widens without dropping anyone, or to an experiment, which shares no subject with the others in its layer. It can also split its subjects between weighted arms, which keep them.
 
 Add the package with `stet add DIR acme/featureflags`, where DIR is this folder. Then:
 
@@ -52,13 +52,53 @@ checkout is one_page by rule "ramp"
 ```
 demo/main.stet is a longer program, with a prerequisite and two experiments.
 
+## Splits and exposures
+To trial several values, give a rule a `split` in place of its `value`. Its conditions, experiment and rollout decide who is taken in, and the split decides which arm they get, so nobody changes arm as the trial ramps up. With `Arm` and `Split` imported too:
+
+```stet
+fn main() {
+  designs = Split<Design>.new("designs-1", [
+    Arm { name: "a", value: :classic, share: 50 },
+    Arm { name: "b", value: :one_page, share: 30 },
+    Arm { name: "c", value: :express, share: 20 },
+  ])
+
+  ramp = Rollout { percent: 75, salt: "checkout-1" }
+  checkout = Flag<Design, Condition> {
+    name: "checkout",
+    default: :classic,
+    rules: [Rule { name: "designs", rollout: ramp, split: designs }],
+  }
+
+  var config = Config<Design, Condition>.build([checkout])
+  ann = Shopper { id: 7, country: "NZ" }
+  decision = config.decide("checkout", ann, holds, each => "{each.id}", bytes => xxh.xxh64(bytes))
+  Console.print("{decision}")
+  for exposure in decision.exposures() { Console.print("{exposure}") }
+
+  // Arm a gives its highest buckets to arm c, and nobody else moves.
+  config.reweigh("checkout", "designs", [("a", 20), ("b", 30), ("c", 50)])
+}
+```
+```text
+checkout is classic by rule "designs"
+  rule "designs": matched; rollout bucket 5120, where 75.00% takes those below 7500; split bucket 4264 belongs to arm a
+flag checkout, rule designs, arm a
+```
+There's an exposure for each flag in the decision whose value came from a rule with an experiment or a split. Those of the flags that this one depends on come first, even if a prerequisite was unmet. Each is plain data (decision.stet), which you can print or give to `json.encode`.
+
 ## Calls
 | Call | What it does |
 |-|-|
-| `Config.build(flags, layers)` | Checks a configuration. It rejects a missing or circular prerequisite, a missing experiment and a repeated name. |
+| `Config.build(flags, layers)` | Checks a configuration. It rejects a missing or circular prerequisite, a missing experiment, a repeated name, and a rule with both a value and a split, or neither. |
 | `config.decide(flag, context, holds, key_of, hash)` | Returns a `Decision`, or fails if there's no such flag. |
 | `config.widen(flag, rule, percent)` | Widens a rollout to that total. It refuses to narrow one. |
 | `config.grow(layer, experiment, percent)` | Grows an experiment to that total, into free buckets, or refuses. |
+| `Split.new(salt, arms)` | Makes a split. It refuses a repeated name, and shares that don't add up to 100. |
+| `config.reweigh(flag, rule, shares)` | Gives every arm its new share. Each arm that shrinks gives up its highest buckets, and those that grow, in the split's order, each take the lowest of them. |
+| `config.add_arm(flag, rule, arm, value)`, `remove_arm(flag, rule, arm)` | Adds an arm, last and at 0%, or removes one that's at 0%. |
+| `config.shares(flag, rule)`, `split.owner(bucket)` | Says how a split is divided. |
+| `decision.exposures()` | Lists the experiments and arms that gave the subject its values. |
 | `config.to_json()`, `Config.from_json(text)` | Saves and loads a configuration, if your two types are `Json`. Saving refuses a value or a condition that couldn't be loaded. |
 | `Layer.new(name, salt)`, `add`, `grow`, `remove` | Makes a layer, and starts, grows or ends an experiment in it. |
 | `layer.share(experiment)`, `free()`, `owner(bucket)` | Says how a layer is divided. |
@@ -68,21 +108,23 @@ For any other change, such as a rollback or a new experiment, edit `config.flags
 A `Decision` prints as above, and is also plain data (decision.stet). Its `verdict` has the reason, each prerequisite, and each rule that was tried, with its buckets. Its `upstream` has a verdict for each flag that this one depends on.
 
 ## Using it well
-- **Keep keys, salts and the hash fixed.** Changing one reshuffles the subjects. Flags that share a layer need the same kind of key. `key_of` may return none, and that subject is then in no rollout or experiment.
+- **Keep keys, salts and the hash fixed.** Changing one reshuffles the subjects. Flags that share a layer need the same kind of key. `key_of` may return none, and that subject is then in no rollout, experiment or split.
 - **Keep a layer in one Config, and grow it in one place.** A Config has its own copy of each layer. Two copies that grow separately give out the same free buckets, which puts subjects in two experiments. Other servers or devices should load what that one place saves.
-- **Save a layer once it has changed.** An experiment's buckets depend on the order in which things grew, so a layer that's made again from today's percentages may move subjects between experiments.
+- **Save a layer or a split once it has changed.** Who holds a bucket depends on the order of the changes, so one that's made again from today's percentages, by `Layer.new` or `Split.new`, may move subjects between experiments or arms.
 - **Mark your own types as saved,** with `is Json { is_saved = true }`. Otherwise `stet accept` doesn't record them, and nothing warns you that renaming a case makes a saved configuration unreadable. Only what their JSON holds is saved, so a `skip` field or the spaces in a `RawJson` won't come back.
-- **Percentages go in steps of 0.01,** as there are 10,000 buckets. The share of subjects is approximate, and only as even as your hash. A layer takes about 160 KB of memory, however little of it is used.
-- **To split an experiment into two arms,** give it two rules, the first with a 50% rollout as well. Nobody changes arm when it grows.
+- **Percentages go in steps of 0.01,** as there are 10,000 buckets. The share of subjects is approximate, and only as even as your hash. A layer takes about 160 KB of memory, however little of it is used. A split takes 16 bytes for each run of buckets that one arm holds, so with its arms it's usually under 1 KB.
+- **Give each split its own salt.** Splits that share one give each subject the same bucket, so their arms aren't independent.
+- **If `Value` is itself optional,** write a rule's value as `some(x)`, such as `some(none)`. A plain `value: none` means that the rule has no value.
 - **For flags of several types,** make `Value` a variant, such as `design(Design) | limit(Int)`. A Config for each type works only if they share no layer.
 
 ## What's proved
 **Deciding**
-- A flag has the value of the first rule that takes the subject in, if every prerequisite is met, and otherwise its default. The same goes for every flag that it depends on.
-- A decision's data names the prerequisites, rules and buckets that were really used, and the first thing that kept the subject out of each rule. Its `upstream` has just the flags that this one depends on, each after its own prerequisites.
+- A flag has the value of the first rule that takes the subject in, or of the arm that holds the subject's bucket in that rule's split, if every prerequisite is met, and otherwise its default. The same goes for every flag that it depends on.
+- A decision's data names the prerequisites, rules, buckets and arms that were really used, and the first thing that kept the subject out of each rule. Its `upstream` has just the flags that this one depends on, each after its own prerequisites.
 - `decide` ends without a panic, if your three functions do. It fails only for an unknown flag.
 - A bucket is worked out by the formula in NOTES.md, for every salt and key.
 - No subject gets values from two experiments of one layer, in one configuration.
+- A flag in a decision has an exposure exactly when its value came from a rule with an experiment or a split. It names that rule, its experiment, which the subject is in, and the arm that gave the value. The exposures are in the order of `upstream`, with the flag that was asked for last.
 
 **Widening and growing**
 - `widen` succeeds exactly when the rollout exists and wouldn't narrow, and changes nothing but that one percentage. Whoever is in any rollout is still in it.
@@ -92,21 +134,30 @@ A `Decision` prints as above, and is also plain data (decision.stet). Its `verdi
 - No change to a layer alters its name or its salt, or adds or drops another experiment, even one at 0%. `config.grow` leaves the flags and the other layers as they were.
 - A refused request changes nothing, and `widen`, `add`, `grow` and `remove` never panic.
 
+**Splits**
+- Every bucket of a split belongs to one of its arms, each arm holds exactly its share, and their names differ.
+- `Split.new` succeeds exactly when the names differ and the shares add up to 100. The arms then hold consecutive buckets from 0, in their order.
+- `reweigh` succeeds exactly when the split exists, each of its arms is named once, nothing else is, and the shares add up to 100. Each arm then has the share that was asked for, and buckets have changed hands just as the table above says.
+- `add_arm` succeeds exactly when the split exists and the name is new, and `remove_arm` when the arm is there and at 0%. Each changes just that arm, and moves nobody.
+- No call that changes a configuration changes a subject's arm in a split, except a reweighing of that split, and then only from an arm that shrank to one that grew.
+- A refused request changes nothing, and one that's accepted changes nothing outside that split. `shares` gives each arm's name and share, in order. None of these calls panics.
+
 **Building**
-- A configuration holds the flags and layers that it was given, and no others. It has no missing or circular prerequisite, no missing experiment, and no two rules of a flag with one name. That stays true as it widens and grows.
+- A configuration holds the flags and layers that it was given, and no others. It has no missing or circular prerequisite, no missing experiment, and no two rules of a flag with one name. Each rule has a value or a split, and not both. That stays true through every change.
 - `build` refuses two flags or two layers with one name, even the very same one given twice.
 - `build` refuses only for a fault that's really there, and its error names that fault. So it never refuses a sound configuration. Circles are found by Stet's graph package, and that one is real is checked on every call that reports it: `build` would panic on a false one.
 
 **Saving and loading,** up to the records that are written as JSON
 - A layer's record is always accepted, and gives back the same name, salt and experiments, with the same owner for each bucket. Any other record of a layer is refused exactly when it lists a bucket twice.
-- Making a configuration's record, and loading one, keep its layers, and each flag's name, the flags that it needs, and its rules in order, with their names, experiments and rollouts.
+- A split's record is always accepted, and gives back the same salt and arms, with the same arm for each bucket. Any other record of a split is refused exactly when it leaves a bucket out, or lists a bucket or an arm twice.
+- Making a configuration's record, and loading one, keep its layers, and each flag's name, the flags that it needs, and its rules in order, with their names, experiments and rollouts, and each split's salt and its arms' names and buckets.
 
 Apart from those about ending and panics, the proofs cover calls that return, and none covers running out of memory. They're checked with Int values, conditions and contexts, for any three functions that you could pass (proved.stet), and those about a configuration's record with a sample type. They assume the claims of Stet's own packages. The compiler makes sure that your functions have no effects, and the package reads no clock and keeps no hidden state, so the same configuration and context give the same decision.
 
 ## What's only tested
 - That the JSON text reads back as the records that were written, that your values and conditions come back the same, and that a saved configuration is always accepted. That each value and condition can be read back is checked on every call of `to_json`. One test restarts after every change, and compares with a configuration that was never saved.
 - That calls other than `decide` end, and that those not named above don't panic. `build` does panic on more than 2^30 flags or prerequisites.
-- Which error `widen`, `add`, `grow` and `remove` give when they refuse.
+- Which error `Split.new`, or a call that changes a configuration or a layer, gives when it refuses.
 - How close percentages come, and the wording of explanations and errors.
 
-Building and deciding are also compared with a plain model. test/large.stet runs a chain and a circle of 100,000 prerequisites, a layer of 10,000 experiments and a million decisions, in about a second.
+Building, deciding, exposures and changes to a split are also compared with plain models. test/large.stet runs a chain and a circle of 100,000 prerequisites, a layer of 10,000 experiments, a million decisions, 10,000 splits and a split of 100,000 arms, in about two seconds.
