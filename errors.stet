@@ -59,7 +59,7 @@ pub RolloutError is Shown {
   }
 }
 
-// Why an experiment wasn't added, grown or removed.
+// Why an experiment wasn't added, grown or removed, or its pins weren't read or changed.
 pub type LayerError =
   | unknown_layer(Text)
   | duplicate_experiment(Text)
@@ -67,6 +67,10 @@ pub type LayerError =
   | would_shrink(current: Percent, requested: Percent)
   // `needed` is on top of what the experiment already holds.
   | not_enough_room(needed: Percent, free: Percent)
+  | has_pins(experiment: Text)
+  // `experiment` is the other one, which has the key now.
+  | already_pinned(key: Text, experiment: Text)
+  | not_pinned(key: Text, experiment: Text)
 
 pub LayerError is Shown {
   fn text(self) -> Text {
@@ -78,6 +82,10 @@ pub LayerError is Shown {
         "going from {current}% to {requested}% would drop subjects"
       :not_enough_room(needed, free) =>
         "that needs {needed}% more of the layer, but only {free}% is free"
+      :has_pins(name) => "experiment {name} still has pinned keys, so unpin them first"
+      :already_pinned(key, name) =>
+        "key {key} is already pinned to {name} in that layer, so unpin it first"
+      :not_pinned(key, name) => "key {key} isn't pinned to {name}"
     }
   }
 }

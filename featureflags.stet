@@ -273,6 +273,25 @@ pub fn Config.grow(edit self, layer: Str, experiment: Str, percent: Percent) fai
   found.grow(experiment, percent)
 }
 
+// Puts a key in an experiment whatever its bucket, and so out of the layer's other experiments. It
+// refuses a key that's pinned to one of those.
+pub fn Config.pin(edit self, layer: Str, experiment: Str, key: Str) fails LayerError {
+  edit found = @layers.get(layer) else fail :unknown_layer(layer)
+  found.pin(experiment, key)
+}
+
+// Lets a pinned key go by its bucket again.
+pub fn Config.unpin(edit self, layer: Str, experiment: Str, key: Str) fails LayerError {
+  edit found = @layers.get(layer) else fail :unknown_layer(layer)
+  found.unpin(experiment, key)
+}
+
+// The keys that are pinned to an experiment, in the order that they were pinned.
+pub fn Config.pinned_keys(self, layer: Str, experiment: Str) -> List<Text> fails LayerError {
+  found = @layers.get(layer) else fail :unknown_layer(layer)
+  found.pinned_keys(experiment)
+}
+
 // Each arm of a rule's split with its share, in the split's order.
 pub fn Config.shares(self, flag: Str, rule: Str) -> List<(Text, Percent)> fails SplitError {
   claim never panics

@@ -1,4 +1,4 @@
-// A layer's buckets, and the experiments that hold them.
+// A layer's buckets, the experiments that hold them, and the keys that are pinned to those.
 part saved_layer, proofs/loading
 
 import ./buckets {
@@ -8,7 +8,8 @@ import ./buckets {
 import ./errors { LayerError }
 
 // Experiments that mustn't share a subject. Each subject has one bucket in a layer, and each bucket
-// has at most one owner.
+// has at most one owner. A key that's pinned has that one experiment in place of its bucket's
+// owner.
 pub type Layer {
   pub readonly name: Text,
   pub readonly salt: Text,
@@ -16,10 +17,13 @@ pub type Layer {
   pub readonly experiments: Set<Text>,
   // The experiment that holds each bucket. Its buckets share one copy of its name.
   owners: List<Frozen<Text>?>,
+  // Each pinned key's experiment, in the order that they were pinned.
+  pins: Map<Text, Text>,
 } where owners.size == bucket_count
   claim every owner in @owners {
     if owner is some(name) { @experiments.has(name) }
   }
+  claim every _, experiment in @pins { @experiments.has(experiment) }
   // Another salt would reshuffle the subjects of every experiment.
   claim every method { @name == old @name and @salt == old @salt }
 
@@ -30,7 +34,7 @@ pub fn Layer.new(name: Str, salt: Str) -> Layer {
   claim result.name == name and result.salt == salt
   claim result.free() == 100 and result.experiments.is_empty()
 
-  Layer { name, salt, experiments: Set(), owners: List.filled(bucket_count, none) }
+  Layer { name, salt, experiments: Set(), owners: List.filled(bucket_count, none), pins: Map() }
 }
 
 // The experiment that holds a bucket, or none if it's free.
@@ -88,23 +92,56 @@ pub fn Layer.grow(edit self, experiment: Str, percent: Percent) fails LayerError
   @assign(experiment, extra)
 }
 
-// Ends an experiment, and frees its buckets for others.
+// Ends an experiment, and frees its buckets for others. It refuses one that has pinned keys.
 pub fn Layer.remove(edit self, experiment: Str) fails LayerError {
   claim never panics
-  claim fails == ((old self).share(experiment) is none)
+  claim fails == ((old self).share(experiment) is none or (old self).has_pins(experiment))
   claim if fails { identical(self, old self) } else { @share(experiment) is none }
   claim @kept_other_experiments(old self, experiment)
   claim every bucket in 0..bucket_count {
     spec before = (old self).owner(bucket)
-    if before == experiment { @owner(bucket) is none } else { @owner(bucket) == before }
+    if succeeds and before == experiment {
+      @owner(bucket) is none
+    } else {
+      @owner(bucket) == before
+    }
   }
 
   if not @experiments.has(experiment) { fail :unknown_experiment(experiment) }
+  if @pins.any((_, pinned_to) => pinned_to == experiment) { fail :has_pins(experiment) }
   for edit owner in @owners {
     if is_held_by(owner, experiment) { owner = none }
   }
 
   @experiments.retain(name => name != experiment)
+}
+
+// The experiment that a key is pinned to, if any.
+internal fn Layer.pinned_to(self, key: Str) -> Str? {
+  experiment = try @pins.get(key)
+  experiment[..]
+}
+
+internal fn Layer.pinned_keys(self, experiment: Str) -> List<Text> fails LayerError {
+  if not @experiments.has(experiment) { fail :unknown_experiment(experiment) }
+  @pins.keys().filter(key => @pinned_to(key) == experiment)
+}
+
+internal fn Layer.pin(edit self, experiment: Str, key: Str) fails LayerError {
+  if not @experiments.has(experiment) { fail :unknown_experiment(experiment) }
+  match @pinned_to(key) {
+    none => @pins[key] = experiment
+    // The key can't be in both, and it was promised the first until it's unpinned.
+    some(current) => if current != experiment { fail :already_pinned(key, current) }
+  }
+}
+
+internal fn Layer.unpin(edit self, experiment: Str, key: Str) fails LayerError {
+  if not @experiments.has(experiment) { fail :unknown_experiment(experiment) }
+  if @pinned_to(key) != experiment { fail :not_pinned(key, experiment) }
+
+  // `swap_remove` would be quicker, but would put the other keys out of order.
+  @pins.retain((each, _) => each != key)
 }
 
 fn Layer.check_room(self, extra: BucketCount) fails LayerError {
@@ -172,4 +209,8 @@ pub spec fn Layer.kept_other_experiments(self, before: Layer, experiment: Str) -
   every other: Text {
     other == experiment or @experiments.has(other) == before.experiments.has(other)
   }
+}
+
+pub spec fn Layer.has_pins(self, experiment: Str) -> Bool {
+  any _, pinned_to in @pins { pinned_to == experiment }
 }

@@ -2,10 +2,20 @@
 // since which buckets it holds depends on the order in which the experiments grew.
 part of layer
 
-pub data SavedLayer { name: Text, salt: Text, experiments: Map<Text, List<Span>> }
+pub data SavedLayer {
+  name: Text,
+  salt: Text,
+  experiments: Map<Text, List<Span>>,
+  // This is left out if it's empty, so that a build from before pins can still read the file. It's
+  // a list because the order matters, and other tools reorder an object's keys.
+  pins: List<SavedPin>? = none,
+}
+
+pub data SavedPin { key: Text, experiment: Text }
 
 pub Layer is StandIn {
-  rejection = "must list each bucket at most once"
+  rejection =
+    "must list each bucket at most once, and pin a key only once, to an experiment that it has"
 
   fn stand_in(self) -> SavedLayer {
     claim never panics
@@ -32,7 +42,13 @@ pub Layer is StandIn {
       }
     }
 
-    SavedLayer { name: @name, salt: @salt, experiments }
+    pins = @pins.map((key, experiment) => SavedPin { key, experiment })
+    SavedLayer {
+      name: @name,
+      salt: @salt,
+      experiments,
+      pins: if pins.is_empty() { none } else { pins },
+    }
   }
 
   fn from_stand_in(take saved: SavedLayer) -> Layer? {
@@ -82,7 +98,10 @@ pub Layer is StandIn {
       }
     }
 
-    layer
+    pins = saved.pins else return layer
+    if not pins.all(pin => layer.experiments.has(pin.experiment)) { return none }
+    layer.pins = Map.of(pins, pin => (pin.key, pin.experiment))
+    if layer.pins.size == pins.size { layer } else { none }
   }
 }
 

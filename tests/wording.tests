@@ -1,4 +1,6 @@
-import featureflags { ConfigError, Experiment, Layer, Prerequisite, Rollout, Rule, SplitError }
+import featureflags {
+  ConfigError, Experiment, Layer, LayerError, Prerequisite, Rollout, Rule, SplitError,
+}
 import ./shop { ShopConfig, ShopFlag, Shopper, decide, decide_with_hash }
 
 fn shop_config() -> ShopConfig {
@@ -108,4 +110,17 @@ test "each refusal about a split has its words" {
     == "rule staff of flag cart has neither a value nor a split"
   expect "{ConfigError.value_and_split("cart", "staff")}"
     == "rule staff of flag cart has both a value and a split"
+}
+
+test "each refusal about a pin has its words" {
+  (error, words) = each(
+    (LayerError.has_pins("cart"), "experiment cart still has pinned keys, so unpin them first"),
+    (
+      LayerError.already_pinned("7", "cart"),
+      "key 7 is already pinned to cart in that layer, so unpin it first",
+    ),
+    (LayerError.not_pinned("9", "cart"), "key 9 isn't pinned to cart"),
+  )
+
+  expect "{error}" == words
 }
