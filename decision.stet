@@ -65,13 +65,13 @@ pub data Verdict<Value: Owned, Condition: Owned> {
 internal fn Verdict.exposure(self) -> Exposure? {
   :rule(rule) = @reason else return none
   matched = try @attempts.last()
-  if matched.layer is none and matched.split is none { return none }
+  if matched.layer is none and matched.pin is none and matched.split is none { return none }
 
-  // The rule matched, so the bucket's owner is the rule's own experiment.
+  // The rule matched, so the bucket's owner, or else the pin, is the rule's own experiment.
   experiment = if matched.layer is some(place) and place.owner is some(name) {
     Experiment { layer: place.layer, name }
   } else {
-    none
+    matched.pin
   }
 
   Exposure { flag: @flag, rule, experiment, arm: matched.split?.arm }
@@ -93,6 +93,9 @@ pub data Attempt<Condition: Owned> {
   layer: LayerBucket? = none,
   rollout: RolloutBucket? = none,
   split: SplitBucket? = none,
+  // The experiment that the subject's key is pinned to in the rule's layer, which needn't be the
+  // rule's own. The bucket then plays no part, so `layer` is none.
+  pin: Experiment? = none,
 }
 
 // That a rule matched, or else the first thing that kept the subject out of it.

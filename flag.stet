@@ -114,9 +114,18 @@ internal fn Rule.attempt<Value: Owned, Condition: Owned + Copy>(
 
   if @experiment is some(experiment) {
     layer = layers[experiment.layer]
-    bucket = bucket_of(:layer, layer.salt, known_key, hash)
-    attempt.layer = LayerBucket { layer: layer.name, bucket, owner: layer.owner(bucket) }
-    if layer.owner(bucket) != experiment.name {
+
+    // A pin stands in for the bucket in every experiment of the layer, so the key is in just one.
+    is_inside = if layer.pinned_to(known_key) is some(name) {
+      attempt.pin = Experiment { layer: layer.name, name }
+      name == experiment.name
+    } else {
+      bucket = bucket_of(:layer, layer.salt, known_key, hash)
+      attempt.layer = LayerBucket { layer: layer.name, bucket, owner: layer.owner(bucket) }
+      layer.owner(bucket) == experiment.name
+    }
+
+    if not is_inside {
       attempt.outcome = :outside_experiment(experiment.name)
       return attempt
     }

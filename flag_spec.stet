@@ -99,9 +99,10 @@ internal spec fn Experiment.has(
   layers: Map<Text, Layer>,
   hash: pure fn([u8]) -> u64,
 ) -> Bool {
-  key is some(known)
-    and layers.get(@layer) is some(layer)
-    and layer.owner(bucket_of(:layer, layer.salt, known, hash)) == @name
+  key is some(known) and layers.get(@layer) is some(layer) and match layer.pinned_to(known) {
+    some(name) => name == @name
+    none => layer.owner(bucket_of(:layer, layer.salt, known, hash)) == @name
+  }
 }
 
 internal spec fn Rollout.has(self, key: Str?, hash: pure fn([u8]) -> u64) -> Bool {
@@ -109,7 +110,7 @@ internal spec fn Rollout.has(self, key: Str?, hash: pure fn([u8]) -> u64) -> Boo
 }
 
 // The attempt's outcome is the first thing that kept the subject out, if anything did. It names
-// each bucket that led to that, and no other.
+// each bucket or pin that led to that, and no other.
 spec fn Rule.is_reported_by<Value: Owned, Condition: Owned>(
   self,
   attempt: Attempt<Condition>,
@@ -118,14 +119,21 @@ spec fn Rule.is_reported_by<Value: Owned, Condition: Owned>(
   holds: pure fn(Condition) -> Bool,
   hash: pure fn([u8]) -> u64,
 ) -> Bool {
-  names_layer_bucket = match @experiment {
-    none => attempt.layer is none
+  names_place_in_layer = match @experiment {
+    none => attempt.layer is none and attempt.pin is none
     some(experiment) => key is some(known)
       and layers.get(experiment.layer) is some(layer)
-      and attempt.layer is some(place)
-      and place.layer == layer.name
-      and place.bucket == bucket_of(:layer, layer.salt, known, hash)
-      and place.owner == layer.owner(place.bucket)
+      and match layer.pinned_to(known) {
+        some(name) => attempt.layer is none
+          and attempt.pin is some(pin)
+          and pin.layer == layer.name
+          and pin.name == name
+        none => attempt.pin is none
+          and attempt.layer is some(place)
+          and place.layer == layer.name
+          and place.bucket == bucket_of(:layer, layer.salt, known, hash)
+          and place.owner == layer.owner(place.bucket)
+      }
   }
 
   names_rollout_bucket = match @rollout {
@@ -144,11 +152,12 @@ spec fn Rule.is_reported_by<Value: Owned, Condition: Owned>(
     else => attempt.split is none
   }
 
-  names_no_bucket = attempt.layer is none and attempt.rollout is none
+  names_no_bucket = attempt.layer is none and attempt.pin is none and attempt.rollout is none
   meets_conditions = every condition in @when { holds(condition) }
 
   attempt.rule == @name and names_split_bucket and match attempt.outcome {
-    :matched => @takes_in(layers, key, holds, hash) and names_layer_bucket and names_rollout_bucket
+    :matched =>
+      @takes_in(layers, key, holds, hash) and names_place_in_layer and names_rollout_bucket
     :failed_condition(failed) => names_no_bucket
       and @when.find_where(condition => not holds(condition)) is some(first)
       and identical(@when[first], failed)
@@ -157,13 +166,13 @@ spec fn Rule.is_reported_by<Value: Owned, Condition: Owned>(
       and key is none
       and (@experiment is not none or @rollout is not none or @split is not none)
     :outside_experiment(name) => meets_conditions
-      and names_layer_bucket
+      and names_place_in_layer
       and attempt.rollout is none
       and @experiment is some(experiment)
       and experiment.name == name
       and not experiment.has(key, layers, hash)
     :outside_rollout => meets_conditions
-      and names_layer_bucket
+      and names_place_in_layer
       and names_rollout_bucket
       and not (@experiment is some(experiment) and not experiment.has(key, layers, hash))
       and @rollout is some(rollout)

@@ -41,6 +41,10 @@ fn Attempt.words<Condition: Owned + Shown>(self) -> Text {
     words.add("; bucket {place.bucket} of layer {place.layer} {owner}")
   }
 
+  if @pin is some(experiment) {
+    words.add("; pinned to {experiment.name} in layer {experiment.layer}")
+  }
+
   if @rollout is some(place) {
     words.add(
       "; rollout bucket {place.bucket}, where {place.percent}% takes those below {buckets_in(place.percent)}"
