@@ -106,6 +106,33 @@ fn many_arms() {
   }
 }
 
+// Each experiment of a full layer has ten pinned devices, and the rest go by their buckets.
+fn many_pins() {
+  var layer = Layer.new("radio", "radio-1")
+  for n in 0..10_000 { layer.add("{n}", 0.01) }
+  experiment = Experiment { layer: "radio", name: "0" }
+  rule = Rule<Bool, Int> { name: "trial", experiment, value: true }
+  unpinned = Fleet.build([Flag { name: "radio", default: false, rules: [rule] }], [layer])
+
+  var fleet = copy unpinned
+  for device in 0..100_000 { fleet.pin("radio", "{device % 10_000}", "{device}") }
+  fleet = Fleet.from_json(fleet.to_json())
+  for device in 0..1_000_000 {
+    expected = if device < 100_000 {
+      device % 10_000 == 0
+    } else {
+      is_on(unpinned, "radio", device)
+    }
+
+    if is_on(fleet, "radio", device) != expected { panic("device {device} is in the wrong place") }
+  }
+
+  keys = fleet.pinned_keys("radio", "0")
+  if keys != List.filled_by(10, n => "{n * 10_000}") { panic("the pins are out of order") }
+  for key in keys { fleet.unpin("radio", "0", key) }
+  if not fleet.pinned_keys("radio", "0").is_empty() { panic("a pin was left") }
+}
+
 fn main() {
   start = Clock.monotonic()
   long_chain()
@@ -120,4 +147,6 @@ fn main() {
   Log.line("10,000 splits: done at {Clock.monotonic() - start}")
   many_arms()
   Log.line("a split of 100,000 arms: done at {Clock.monotonic() - start}")
+  many_pins()
+  Log.line("100,000 pins: done at {Clock.monotonic() - start}")
 }

@@ -27,7 +27,9 @@ data RulePlan {
 }
 
 data FlagPlan { default: Digit, needs: List<(Name, Digit)>, rules: List<RulePlan> }
-data Person { key: u8?, is_tall: Bool, is_young: Bool }
+
+// `pin` is the experiment that the person's key is pinned to, if they have a key.
+data Person { key: u8?, pin: Trial?, is_tall: Bool, is_young: Bool }
 
 type Plans = Map<Name, FlagPlan>
 
@@ -54,6 +56,15 @@ fn build(plans: Plans) -> Config<Int, Trait> {
   })
 
   Config<Int, Trait>.build(flags, [layer])
+}
+
+fn build_for(person: Person, plans: Plans) -> Config<Int, Trait> {
+  var config = build(plans)
+  if person.key is some(key) and person.pin is some(trial) {
+    config.pin("trials", trial.name, "{key}")
+  }
+
+  config
 }
 
 fn to_rule(name: Str, plan: RulePlan) -> Rule<Int, Trait> {
@@ -94,7 +105,8 @@ fn model_matches(rule: RulePlan, person: Person) -> Bool {
   if rule.split is not none and person.key is none { return false }
   if rule.trial is some(trial) {
     bucket = model_bucket("layer:3:sea:{person.key else return false}")
-    if not (if trial == :left { bucket < 3000 } else { 3000 <= bucket < 8000 }) { return false }
+    holds_bucket = if trial == :left { bucket < 3000 } else { 3000 <= bucket < 8000 }
+    if not (person.pin == trial or (person.pin is none and holds_bucket)) { return false }
   }
 
   (salt, quarters) = rule.rollout else return true
@@ -165,7 +177,7 @@ fn without_circles(plans: [FlagPlan; 4]) -> Plans {
 
 test "every verdict agrees with the model" (drawn: [FlagPlan; 4], person: Person) {
   plans = without_circles(drawn)
-  config = build(plans)
+  config = build_for(person, plans)
   for name in Name.all {
     decision = decide(config, name, person)
     expect (decision.value(), decision.verdict.reason) == model_decide(plans, name, person)
@@ -183,7 +195,7 @@ test "every decision's exposures agree with the model, and a restart doesn't reo
   person: Person,
 ) {
   plans = without_circles(drawn)
-  config = build(plans)
+  config = build_for(person, plans)
   reloaded = Config<Int, Trait>.from_json(config.to_json())
   for name in Name.all {
     decision = decide(config, name, person)
@@ -197,7 +209,7 @@ test "saving, or listing the flags backward, changes no decision" (
   drawn: [FlagPlan; 4],
   person: Person,
 ) {
-  config = build(without_circles(drawn))
+  config = build_for(person, without_circles(drawn))
   backward = Config<Int, Trait>.build(config.flags.values().reversed(), config.layers.values())
   reloaded = Config<Int, Trait>.from_json(config.to_json())
   for name in Name.all {
@@ -211,7 +223,7 @@ test "a subject keeps its rule and its arm when that rule's rollout widens" (
   person: Person,
   size: Quarters,
 ) {
-  config = build(without_circles(drawn))
+  config = build_for(person, without_circles(drawn))
   for name in Name.all {
     :rule(rule) = decide(config, name, person).verdict.reason else continue
     var wider = copy config
@@ -225,7 +237,7 @@ test "widening any rule can only move a subject to that rule" (
   drawn: [FlagPlan; 4],
   person: Person,
 ) {
-  config = build(without_circles(drawn))
+  config = build_for(person, without_circles(drawn))
   for name in Name.all {
     before = decide(config, name, person)
     for rule in config.flags[name.name].rules.filter(each => each.rollout is not none) {
@@ -239,7 +251,13 @@ test "widening any rule can only move a subject to that rule" (
   }
 }
 
-type Change = widen(Name, Digit, Percent) | grow(Trial, u8) | reweigh(Name, Digit, Percent)
+type Change =
+  | widen(Name, Digit, Percent)
+  | grow(Trial, u8)
+  | reweigh(Name, Digit, Percent)
+  | pin(Trial, Digit)
+  | unpin(Trial, Digit)
+
 type Changes = List<Change> where it.size <= 12
 
 // Says whether the change was accepted. An experiment grows by a number of buckets.
@@ -253,6 +271,8 @@ fn apply(edit config: Config<Int, Trait>, change: Change) -> Bool {
           ("high", Percent.units(10_000 - low.units)),
         ])
       }
+      :pin(trial, key) => config.pin("trials", trial.name, "{key}")
+      :unpin(trial, key) => config.unpin("trials", trial.name, "{key}")
       :grow(trial, extra) => {
         share = config.layers["trials"].share(trial.name) else panic("no experiment ends")
         config.grow("trials", trial.name, Percent.units(share.units + Int(extra)))
