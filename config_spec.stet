@@ -136,6 +136,15 @@ spec fn Config.is_in_order(self, upstream: Map<Text, Verdict<Value, Condition>>)
   }
 }
 
+spec fn Config.has_flags_at(
+  self,
+  upstream: Map<Text, Verdict<Value, Condition>>,
+  positions: [Int],
+) -> Bool {
+  upstream.size == positions.size
+    and every at in 0..upstream.size { @flags.position(upstream.key_at(at)) == positions[at] }
+}
+
 internal spec fn Config.comes_before(self, flag: Str, other: Str) -> Bool {
   @flags.position(flag) is some(at) and @flags.position(other) is some(later) and at < later
 }
@@ -166,6 +175,13 @@ spec fn Config.is_same_but_for_percent(
         and (identical(now, was)
           or (@flags.key_at(at) == flag and now.is_same_but_for_percent(was, rule)))
     }
+}
+
+// Nothing is different, even in its order, except perhaps what this one layer holds.
+spec fn Config.is_same_but_for_layer(self, before: Config<Value, Condition>, layer: Str) -> Bool {
+  identical(@flags, before.flags) and @layers.keys() == before.layers.keys() and every other: Text {
+    other == layer or identical(@layers.get(other), before.layers.get(other))
+  }
 }
 
 // A rule's split, or none if there's no such split.

@@ -208,6 +208,11 @@ pub fn Config.decide<Value: Owned + Copy + Equal, Condition: Owned + Copy, Conte
   claim if succeeds { @lists_only_needs_of(flag, result.upstream) }
   claim if succeeds { @is_in_order(result.upstream) }
 
+  // Which flags are in `upstream`, and their order, depend on the flags alone.
+  claim if succeeds {
+    @has_flags_at(result.upstream, upstream_of(@flags[flag], @flags))
+  }
+
   found = @flags.get(flag) else fail UnknownFlag { flag }
   key = key_of(context)
 
@@ -267,6 +272,7 @@ pub fn Config.grow(edit self, layer: Str, experiment: Str, percent: Percent) fai
       and after.took_only_free_buckets(before, experiment)
       and after.took_the_lowest_buckets(before)
       and identical(after.experiments, before.experiments)
+      and after.kept_pins(before)
   }
 
   edit found = @layers.get(layer) else fail :unknown_layer(layer)
@@ -276,18 +282,48 @@ pub fn Config.grow(edit self, layer: Str, experiment: Str, percent: Percent) fai
 // Puts a key in an experiment whatever its bucket, and so out of the layer's other experiments. It
 // refuses a key that's pinned to one of those.
 pub fn Config.pin(edit self, layer: Str, experiment: Str, key: Str) fails LayerError {
+  claim never panics
+  claim succeeds == (old @layers.get(layer) is some(before) and before.can_pin(experiment, key))
+  claim if fails {
+    identical(self, old self)
+  } else {
+    (old self).layers.get(layer) is some(before)
+      and @layers.get(layer) is some(after)
+      and after.has_pinned(before, experiment, key)
+  }
+
+  claim @is_same_but_for_layer(old self, layer)
+
   edit found = @layers.get(layer) else fail :unknown_layer(layer)
   found.pin(experiment, key)
 }
 
 // Lets a pinned key go by its bucket again.
 pub fn Config.unpin(edit self, layer: Str, experiment: Str, key: Str) fails LayerError {
+  claim never panics
+  claim succeeds == (old @layers.get(layer) is some(before) and before.pinned_to(key) == experiment)
+  claim if fails {
+    identical(self, old self)
+  } else {
+    (old self).layers.get(layer) is some(before)
+      and @layers.get(layer) is some(after)
+      and after.has_unpinned(before, key)
+  }
+
+  claim @is_same_but_for_layer(old self, layer)
+
   edit found = @layers.get(layer) else fail :unknown_layer(layer)
   found.unpin(experiment, key)
 }
 
 // The keys that are pinned to an experiment, in the order that they were pinned.
 pub fn Config.pinned_keys(self, layer: Str, experiment: Str) -> List<Text> fails LayerError {
+  claim never panics
+  claim succeeds == (@layers.get(layer) is some(found) and found.experiments.has(experiment))
+  claim if succeeds {
+    @layers.get(layer) is some(found) and found.lists_pins_of(experiment, result)
+  }
+
   found = @layers.get(layer) else fail :unknown_layer(layer)
   found.pinned_keys(experiment)
 }

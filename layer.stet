@@ -32,7 +32,7 @@ pub Layer is Equal
 // The salt decides which bucket each subject has, so give each layer its own.
 pub fn Layer.new(name: Str, salt: Str) -> Layer {
   claim result.name == name and result.salt == salt
-  claim result.free() == 100 and result.experiments.is_empty()
+  claim result.free() == 100 and result.experiments.is_empty() and result.pin_order().is_empty()
 
   Layer { name, salt, experiments: Set(), owners: List.filled(bucket_count, none), pins: Map() }
 }
@@ -68,6 +68,7 @@ pub fn Layer.add(edit self, experiment: Str, percent: Percent) fails LayerError 
   claim @took_only_free_buckets(old self, experiment)
   claim @took_the_lowest_buckets(old self)
   claim @kept_other_experiments(old self, experiment)
+  claim @kept_pins(old self)
 
   if @experiments.has(experiment) { fail :duplicate_experiment(experiment) }
   @check_room(buckets_in(percent))
@@ -83,6 +84,7 @@ pub fn Layer.grow(edit self, experiment: Str, percent: Percent) fails LayerError
   claim @took_only_free_buckets(old self, experiment)
   claim @took_the_lowest_buckets(old self)
   claim identical(@experiments, old @experiments)
+  claim @kept_pins(old self)
   claim if (old self).share(experiment) == percent { identical(self, old self) }
 
   current = @share(experiment) else fail :unknown_experiment(experiment)
@@ -98,6 +100,7 @@ pub fn Layer.remove(edit self, experiment: Str) fails LayerError {
   claim fails == ((old self).share(experiment) is none or (old self).has_pins(experiment))
   claim if fails { identical(self, old self) } else { @share(experiment) is none }
   claim @kept_other_experiments(old self, experiment)
+  claim @kept_pins(old self)
   claim every bucket in 0..bucket_count {
     spec before = (old self).owner(bucket)
     if succeeds and before == experiment {
@@ -123,11 +126,19 @@ internal fn Layer.pinned_to(self, key: Str) -> Str? {
 }
 
 internal fn Layer.pinned_keys(self, experiment: Str) -> List<Text> fails LayerError {
+  claim never panics
+  claim succeeds == @experiments.has(experiment)
+  claim if succeeds { @lists_pins_of(experiment, result) }
+
   if not @experiments.has(experiment) { fail :unknown_experiment(experiment) }
   @pins.keys().filter(key => @pinned_to(key) == experiment)
 }
 
 internal fn Layer.pin(edit self, experiment: Str, key: Str) fails LayerError {
+  claim never panics
+  claim succeeds == (old self).can_pin(experiment, key)
+  claim if fails { identical(self, old self) } else { @has_pinned(old self, experiment, key) }
+
   if not @experiments.has(experiment) { fail :unknown_experiment(experiment) }
   match @pinned_to(key) {
     none => @pins[key] = experiment
@@ -137,6 +148,10 @@ internal fn Layer.pin(edit self, experiment: Str, key: Str) fails LayerError {
 }
 
 internal fn Layer.unpin(edit self, experiment: Str, key: Str) fails LayerError {
+  claim never panics
+  claim succeeds == ((old self).pinned_to(key) == experiment)
+  claim if fails { identical(self, old self) } else { @has_unpinned(old self, key) }
+
   if not @experiments.has(experiment) { fail :unknown_experiment(experiment) }
   if @pinned_to(key) != experiment { fail :not_pinned(key, experiment) }
 
@@ -155,6 +170,7 @@ fn Layer.assign(edit self, experiment: Str, count: BucketCount) {
   claim @took_only_free_buckets(old self, experiment)
   claim @took_the_lowest_buckets(old self)
   claim identical(@experiments, old @experiments)
+  claim @kept_pins(old self)
   claim if count == 0 { identical(self, old self) }
 
   name = Frozen<Text>.of(experiment)
@@ -213,4 +229,45 @@ pub spec fn Layer.kept_other_experiments(self, before: Layer, experiment: Str) -
 
 pub spec fn Layer.has_pins(self, experiment: Str) -> Bool {
   any _, pinned_to in @pins { pinned_to == experiment }
+}
+
+// Every key that's pinned in the layer, from the earliest pin to the latest.
+pub spec fn Layer.pin_order(self) -> [Text] { @pins.keys() }
+
+pub spec fn Layer.kept_pins(self, before: Layer) -> Bool { identical(@pins, before.pins) }
+
+// These are just the keys that are pinned to the experiment, in order.
+pub spec fn Layer.lists_pins_of(self, experiment: Str, keys: [Text]) -> Bool {
+  keys == @pin_order().filter(key => @pinned_to(key) == experiment)
+    and every key: Text { keys.has(key) == (@pinned_to(key) == experiment) }
+}
+
+pub spec fn Layer.can_pin(self, experiment: Str, key: Str) -> Bool {
+  @experiments.has(experiment) and (@pinned_to(key) is none or @pinned_to(key) == experiment)
+}
+
+// The key is pinned, and is the latest. If it was pinned already, nothing has changed.
+pub spec fn Layer.has_pinned(self, before: Layer, experiment: Str, key: Str) -> Bool {
+  @pinned_to(key) == experiment
+    and @is_same_but_for_pin(before, key)
+    and if before.pinned_to(key) is none {
+      @pin_order() == before.pin_order() + [key]
+    } else {
+      identical(self, before)
+    }
+}
+
+pub spec fn Layer.has_unpinned(self, before: Layer, key: Str) -> Bool {
+  @pinned_to(key) is none
+    and @is_same_but_for_pin(before, key)
+    and @pin_order() == before.pin_order().filter(each => each != key)
+}
+
+// The name, the salt, the experiments and their buckets are the same, as is every other key's pin.
+pub spec fn Layer.is_same_but_for_pin(self, before: Layer, key: Str) -> Bool {
+  @name == before.name
+    and @salt == before.salt
+    and identical(@experiments, before.experiments)
+    and identical(@owners, before.owners)
+    and every other: Text { other == key or @pinned_to(other) == before.pinned_to(other) }
 }

@@ -1,4 +1,6 @@
 // Rules about several calls. This file is only here for its proofs, and users can't import it.
+part proofs/agreeing
+
 import ./buckets { bucket_count, bucket_of }
 import ./featureflags { Arm, Config, Decision, Experiment, Flag, Layer, Percent, Split, Verdict }
 import ./prerequisites { next_around }
@@ -12,6 +14,12 @@ pub fn decide(
   context: Int,
   hooks: Hooks,
 ) -> Decision<Int, Int> {
+  claim if succeeds {
+    is_right(result.verdict, result, config, flag, context, hooks)
+  }
+
+  claim if succeeds { has_right_upstream(result, config, context, hooks) }
+
   config.decide(
     flag,
     context,
@@ -188,6 +196,24 @@ proof fn same_flags_give_same_value(
   }
 }
 
+spec fn is_right(
+  verdict: Verdict<Int, Int>,
+  decision: Decision<Int, Int>,
+  config: Config<Int, Int>,
+  flag: Str,
+  context: Int,
+  hooks: Hooks,
+) -> Bool {
+  config.calls_for(
+    flag,
+    verdict,
+    decision.upstream,
+    hooks.key_of(context),
+    condition => hooks.holds(condition, context),
+    bytes => hooks.hash(bytes),
+  )
+}
+
 spec fn has_right_upstream(
   decision: Decision<Int, Int>,
   config: Config<Int, Int>,
@@ -195,18 +221,12 @@ spec fn has_right_upstream(
   hooks: Hooks,
 ) -> Bool {
   every name, verdict in decision.upstream {
-    config.calls_for(
-      name,
-      verdict,
-      decision.upstream,
-      hooks.key_of(context),
-      condition => hooks.holds(condition, context),
-      bytes => hooks.hash(bytes),
-    )
+    is_right(verdict, decision, config, name, context, hooks)
   }
 }
 
-// Whoever was in any experiment of any layer is still in it after one grows.
+// Whoever was in any experiment of any layer is still in it after one grows, and nobody has
+// entered any but that one.
 pub fn growth_moves_nobody(
   edit config: Config<Int, Int>,
   grown: Experiment,
@@ -217,6 +237,10 @@ pub fn growth_moves_nobody(
 ) {
   claim if watched.has(key, old config.layers, bytes => hooks.hash(bytes)) {
     watched.has(key, config.layers, bytes => hooks.hash(bytes))
+  }
+
+  claim if watched != grown and watched.has(key, config.layers, bytes => hooks.hash(bytes)) {
+    watched.has(key, old config.layers, bytes => hooks.hash(bytes))
   }
 
   config.grow(grown.layer, grown.name, percent)
@@ -249,13 +273,19 @@ pub fn nobody_is_in_two_experiments(
   first.layer != second.layer or first.name == second.name
 }
 
-// A layer's saved form is always accepted, and gives back the same layer, bucket for bucket.
+// A layer's saved form is always accepted, and gives back the same layer, with every bucket and
+// pin. Neither call panics, but either could run out of memory.
 pub proof fn saved_layer_comes_back(layer: Layer) {
-  claim Layer.from_stand_in(layer.stand_in()) is some(loaded)
-    and loaded.name == layer.name
-    and loaded.salt == layer.salt
-    and loaded.experiments.keys() == layer.experiments.keys()
-    and every bucket in 0..bucket_count { loaded.owner(bucket) == layer.owner(bucket) }
+  claim if layer.stand_in() returns saved and Layer.from_stand_in(saved) returns answer {
+    answer is some(loaded)
+      and loaded.name == layer.name
+      and loaded.salt == layer.salt
+      and loaded.experiments.keys() == layer.experiments.keys()
+      and loaded.kept_pins(layer)
+      and every bucket in 0..bucket_count { loaded.owner(bucket) == layer.owner(bucket) }
+  }
+
+  maps_go_by_entries()
 }
 
 // A split's saved form is always accepted, and gives back the same split, bucket for bucket.
@@ -282,6 +312,20 @@ pub type Change =
   | reweigh(flag: Text, rule: Text, shares: List<(Text, Percent)>)
   | add_arm(flag: Text, rule: Text, arm: Text, value: Int)
   | remove_arm(flag: Text, rule: Text, arm: Text)
+  | pin(layer: Text, experiment: Text, key: Text)
+  | unpin(layer: Text, experiment: Text, key: Text)
+
+fn apply(edit config: Config<Int, Int>, change: Change) {
+  match change {
+    :widen(flag, rule, percent) => config.widen(flag, rule, percent)
+    :grow(layer, experiment, percent) => config.grow(layer, experiment, percent)
+    :reweigh(flag, rule, shares) => config.reweigh(flag, rule, shares)
+    :add_arm(flag, rule, arm, value) => config.add_arm(flag, rule, arm, value)
+    :remove_arm(flag, rule, arm) => config.remove_arm(flag, rule, arm)
+    :pin(layer, experiment, key) => config.pin(layer, experiment, key)
+    :unpin(layer, experiment, key) => config.unpin(layer, experiment, key)
+  }
+}
 
 // A subject's arm in any split stays the same, unless that split is reweighed. It can then only go
 // from an arm that shrank to one that grew.
@@ -307,13 +351,7 @@ pub fn only_reweighing_changes_an_arm(
     }
   }
 
-  match change {
-    :widen(flag, rule, percent) => config.widen(flag, rule, percent)
-    :grow(layer, experiment, percent) => config.grow(layer, experiment, percent)
-    :reweigh(flag, rule, shares) => config.reweigh(flag, rule, shares)
-    :add_arm(flag, rule, arm, value) => config.add_arm(flag, rule, arm, value)
-    :remove_arm(flag, rule, arm) => config.remove_arm(flag, rule, arm)
-  }
+  apply(edit config, change)
 }
 
 spec fn arm_of(key: Str, split: Split<Int>, hooks: Hooks) -> Arm<Int> {
@@ -367,4 +405,86 @@ spec fn has_real_exposure(
     } else {
       true
     }
+}
+
+// Whatever else is done, a pinned key stays pinned, and is in that experiment and in no other of
+// its layer, until that very pin is undone.
+pub fn pin_holds_until_unpinned(
+  edit config: Config<Int, Int>,
+  change: Change,
+  pinned: Experiment,
+  key: Str,
+  other: Experiment,
+  hooks: Hooks,
+) {
+  spec is_undone = change is :unpin(layer, experiment, unpinned)
+    and layer == pinned.layer
+    and experiment == pinned.name
+    and unpinned == key
+
+  claim if is_pinned(key, pinned, old config) and not is_undone {
+    is_pinned(key, pinned, config)
+      and pinned.has(key, config.layers, bytes => hooks.hash(bytes))
+      and if other.layer == pinned.layer and other.name != pinned.name {
+        not other.has(key, config.layers, bytes => hooks.hash(bytes))
+      } else {
+        true
+      }
+  }
+
+  apply(edit config, change)
+}
+
+spec fn is_pinned(key: Str, experiment: Experiment, config: Config<Int, Int>) -> Bool {
+  config.layers.get(experiment.layer) is some(layer) and layer.pinned_to(key) == experiment.name
+}
+
+// Pinning or unpinning a key changes no experiment's share.
+pub fn pins_take_no_bucket(edit config: Config<Int, Int>, change: Change, watched: Experiment) {
+  require change is :pin(_, _, _) | :unpin(_, _, _)
+  claim if (old config).layers.get(watched.layer) is some(before) {
+    config.layers.get(watched.layer) is some(after)
+      and after.share(watched.name) == before.share(watched.name)
+      and after.free() == before.free()
+  }
+
+  apply(edit config, change)
+}
+
+// Pinning or unpinning a key changes nothing in the decision for a subject with another key, or
+// none.
+pub fn pins_change_no_other_decision(
+  edit config: Config<Int, Int>,
+  change: Change,
+  flag: Str,
+  context: Int,
+  hooks: Hooks,
+) -> Bool {
+  require change is :pin(_, _, key) | :unpin(_, _, key) and hooks.key_of(context) != key
+  claim if succeeds { result }
+
+  spec earlier = config
+  before = decide(config, flag, context, hooks)
+  apply(edit config, change)
+  after = decide(config, flag, context, hooks)
+
+  prove looks_the_same(earlier, config, hooks.key_of(context))
+  prove has_right_upstream(before, earlier, context, hooks)
+  prove has_right_upstream(after, config, context, hooks)
+  prove after.upstream.size == before.upstream.size
+  prove every at in 0..before.upstream.size {
+    after.upstream.key_at(at) == before.upstream.key_at(at)
+  }
+
+  prove every name, _ in before.upstream { after.upstream.has(name) }
+  prove every name, was in before.upstream { after.upstream.get(name) == was } by {
+    upstream_agrees(earlier, before, config, after, name, context, hooks)
+  }
+
+  proof verdicts_agree(
+    earlier, before, before.verdict, config, after, after.verdict, flag, context, hooks,
+  )
+
+  // `==` ignores a Map's order, which the wording and the exposures follow.
+  after == before and after.upstream.keys() == before.upstream.keys()
 }

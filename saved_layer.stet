@@ -20,6 +20,7 @@ pub Layer is StandIn {
   fn stand_in(self) -> SavedLayer {
     claim never panics
     claim @is_saved_as(result) and lists_no_bucket_twice(result.experiments)
+    claim has_sound_pins(result)
 
     var experiments = Map<Text, List<Span>>()
     for name in @experiments { experiments[name] = [] }
@@ -52,7 +53,9 @@ pub Layer is StandIn {
   }
 
   fn from_stand_in(take saved: SavedLayer) -> Layer? {
-    claim (result is not none) == lists_no_bucket_twice((old saved).experiments)
+    claim never panics
+    claim (result is not none)
+      == (lists_no_bucket_twice((old saved).experiments) and has_sound_pins(old saved))
     claim if result is some(loaded) { loaded.is_saved_as(old saved) }
 
     var layer = Layer.new(saved.name, saved.salt)
@@ -105,11 +108,12 @@ pub Layer is StandIn {
   }
 }
 
-// The two have the same name, salt and experiments, and each experiment has the same buckets.
+// The two have the same name, salt, experiments and pins, and each experiment has the same buckets.
 spec fn Layer.is_saved_as(self, saved: SavedLayer) -> Bool {
   @name == saved.name
     and @salt == saved.salt
     and @experiments.keys() == saved.experiments.keys()
+    and @has_saved_pins(pins_in(saved))
     and every name, spans in saved.experiments {
       every bucket in 0..bucket_count { covers(spans, bucket) == (@owner(bucket) == name) }
     }
@@ -123,4 +127,23 @@ spec fn lists_no_bucket_twice(experiments: Map<Text, List<Span>>) -> Bool {
       }
     }
   }
+}
+
+spec fn Layer.has_saved_pins(self, pins: [SavedPin]) -> Bool {
+  @pins.size == pins.size and every at, pin in pins {
+    @pins.key_at(at) == pin.key and @pins.value_at(at) == pin.experiment
+  }
+}
+
+// No key is pinned twice, or to an experiment that isn't there.
+spec fn has_sound_pins(saved: SavedLayer) -> Bool {
+  pins = pins_in(saved)
+  every at, pin in pins {
+    saved.experiments.has(pin.experiment)
+      and every earlier in 0..at { pins[earlier].key != pin.key }
+  }
+}
+
+spec fn pins_in(saved: SavedLayer) -> [SavedPin] {
+  if saved.pins is some(pins) { pins } else { [] }
 }
