@@ -117,6 +117,7 @@ internal fn owners_from(spans: [List<Span>]) -> List<Size>? {
     spec owners_before = owners
     spec listed_before = is_listed
     for at, span in held {
+      // A span that overlapped an earlier one would have been refused at a bucket that they share.
       invariant are_apart(held[..at])
 
       for bucket in span.first..=span.last {

@@ -100,6 +100,7 @@ pub fn Config.build<Value: Owned + Copy, Condition: Owned + Copy>(
       any at in 0..done { layers[at].name == name }
     }
 
+    // A name that came up before would be in the map, and so would have been refused.
     invariant has_distinct_layers(layers[..done])
 
     if layers_by_name.has(layer.name) { fail :duplicate_layer(layer.name) }

@@ -371,8 +371,28 @@ pub fn exposures_are_real(
   }
 
   decision = decide(config, flag, context, hooks)
-  prove has_right_upstream(decision, config, context, hooks)
+
+  // Taking one verdict at a time keeps the search short.
+  proof right_verdict_has_real_exposure(decision.verdict, decision, config, flag, context, hooks)
+  prove every name, verdict in decision.upstream {
+    has_real_exposure(verdict, config, context, hooks)
+  } by {
+    right_verdict_has_real_exposure(verdict, decision, config, name, context, hooks)
+  }
+
   decision
+}
+
+proof fn right_verdict_has_real_exposure(
+  verdict: Verdict<Int, Int>,
+  decision: Decision<Int, Int>,
+  config: Config<Int, Int>,
+  flag: Str,
+  context: Int,
+  hooks: Hooks,
+) {
+  require is_right(verdict, decision, config, flag, context, hooks)
+  claim has_real_exposure(verdict, config, context, hooks)
 }
 
 spec fn has_real_exposure(
