@@ -1,5 +1,5 @@
 # featureflags
-Typed feature flags that give the reason for every decision. A flag picks a value of your own type by its prerequisites, its ordered rules and its default. A rule can be limited to a percentage rollout, which widens without dropping anyone, or to an experiment, which shares no subject with the others in its layer. It can also split its subjects between weighted arms, which keep them.
+Typed feature flags that give the reason for every decision. A flag picks a value of your own type by its prerequisites, its ordered rules and its default. A rule can be limited to a percentage rollout, which widens without dropping anyone, or to an experiment, which shares no subject with the others in its layer. It can also split its subjects between weighted arms, which keep them. A tester's key can be pinned to an experiment.
 
 Add the package with `stet add DIR acme/featureflags`, where DIR is this folder. Then:
 
@@ -87,6 +87,27 @@ flag checkout, rule designs, arm a
 ```
 There's an exposure for each flag in the decision whose value came from a rule with an experiment or a split. Those of the flags that this one depends on come first, even if a prerequisite was unmet. Each is plain data (decision.stet), which you can print or give to `json.encode`.
 
+## Pins
+To let a tester go through an experiment as a shopper would, even while it's at 0%, pin their key to it. At the end of the first example:
+
+```stet
+config.pin("pages", "fast-lane", "7")
+pinned = config.decide("checkout", ann, holds, each => "{each.id}", bytes => xxh.xxh64(bytes))
+Console.print("{pinned}")
+Console.print("{config.pinned_keys("pages", "fast-lane")}")
+config.unpin("pages", "fast-lane", "7")
+```
+```text
+checkout is express by rule "trial"
+  rule "staff": condition staff doesn't hold
+  rule "trial": matched; pinned to fast-lane in layer pages
+["7"]
+```
+- A pinned key is in that experiment whatever its bucket, for every rule that names it. Prerequisites, conditions, the rollout and the split apply as usual, and so does the exposure. Keys match exactly, and a pin takes no bucket.
+- **It's out of the layer's other experiments,** even the one that holds its bucket, since nobody may be in two. Their rules print `outside experiment search; pinned to fast-lane in layer pages`. To move a pin within a layer, unpin it first.
+- In a decision's data, the rule's `Attempt` has the experiment in `pin`, and no `layer` bucket.
+- Pins belong to the layer, so they're saved with it, and kept when you build again from `config.layers.values()`. A version of this package from before pins refuses a file that has any, so update the readers first.
+
 ## Calls
 | Call | What it does |
 |-|-|
@@ -94,18 +115,20 @@ There's an exposure for each flag in the decision whose value came from a rule w
 | `config.decide(flag, context, holds, key_of, hash)` | Returns a `Decision`, or fails if there's no such flag. |
 | `config.widen(flag, rule, percent)` | Widens a rollout to that total. It refuses to narrow one. |
 | `config.grow(layer, experiment, percent)` | Grows an experiment to that total, into free buckets, or refuses. |
+| `config.pin(layer, experiment, key)`, `unpin(layer, experiment, key)` | Pins a key, unless it's pinned to another experiment of that layer, or unpins one that's pinned to this one. Pinning a key again changes nothing. |
+| `config.pinned_keys(layer, experiment)` | Lists an experiment's keys in the order that they were pinned. This and `unpin` take time in proportion to the layer's pins. |
 | `Split.new(salt, arms)` | Makes a split. It refuses a repeated name, and shares that don't add up to 100. |
 | `config.reweigh(flag, rule, shares)` | Gives every arm its new share. Each arm that shrinks gives up its highest buckets, and those that grow, in the split's order, each take the lowest of them. |
 | `config.add_arm(flag, rule, arm, value)`, `remove_arm(flag, rule, arm)` | Adds an arm, last and at 0%, or removes one that's at 0%. |
 | `config.shares(flag, rule)`, `split.owner(bucket)` | Says how a split is divided. |
 | `decision.exposures()` | Lists the experiments and arms that gave the subject its values. |
 | `config.to_json()`, `Config.from_json(text)` | Saves and loads a configuration, if your two types are `Json`. Saving refuses a value or a condition that couldn't be loaded. |
-| `Layer.new(name, salt)`, `add`, `grow`, `remove` | Makes a layer, and starts, grows or ends an experiment in it. |
+| `Layer.new(name, salt)`, `add`, `grow`, `remove` | Makes a layer, and starts, grows or ends an experiment in it. It refuses to end one that has pinned keys. |
 | `layer.share(experiment)`, `free()`, `owner(bucket)` | Says how a layer is divided. |
 
 For any other change, such as a rollback or a new experiment, edit `config.flags.values()` and `config.layers.values()`, and build again from those.
 
-A `Decision` prints as above, and is also plain data (decision.stet). Its `verdict` has the reason, each prerequisite, and each rule that was tried, with its buckets. Its `upstream` has a verdict for each flag that this one depends on.
+A `Decision` prints as above, and is also plain data (decision.stet). Its `verdict` has the reason, each prerequisite, and each rule that was tried, with its buckets and any pin. Its `upstream` has a verdict for each flag that this one depends on.
 
 ## Using it well
 - **Keep keys, salts and the hash fixed.** Changing one reshuffles the subjects. Flags that share a layer need the same kind of key. `key_of` may return none, and that subject is then in no rollout, experiment or split.
@@ -120,19 +143,26 @@ A `Decision` prints as above, and is also plain data (decision.stet). Its `verdi
 ## What's proved
 **Deciding**
 - A flag has the value of the first rule that takes the subject in, or of the arm that holds the subject's bucket in that rule's split, if every prerequisite is met, and otherwise its default. The same goes for every flag that it depends on.
-- A decision's data names the prerequisites, rules, buckets and arms that were really used, and the first thing that kept the subject out of each rule. Its `upstream` has just the flags that this one depends on, each after its own prerequisites.
+- A decision's data names the prerequisites, rules, buckets, pins and arms that were really used, and the first thing that kept the subject out of each rule. Its `upstream` has just the flags that this one depends on, each after its own prerequisites.
 - `decide` ends without a panic, if your three functions do. It fails only for an unknown flag.
 - A bucket is worked out by the formula in NOTES.md, for every salt and key.
-- No subject gets values from two experiments of one layer, in one configuration.
+- No subject gets values from two experiments of one layer, in one configuration, whether or not it's pinned.
 - A flag in a decision has an exposure exactly when its value came from a rule with an experiment or a split. It names that rule, its experiment, which the subject is in, and the arm that gave the value. The exposures are in the order of `upstream`, with the flag that was asked for last.
 
 **Widening and growing**
 - `widen` succeeds exactly when the rollout exists and wouldn't narrow, and changes nothing but that one percentage. Whoever is in any rollout is still in it.
 - After a widening, a subject gets that flag's value from the widened rule, or else just as it did before. So whoever got it from that rule still does. A flag that depends on this one may change with it.
 - An experiment is added or grown exactly when the request is valid and there's room. It then has the share that was asked for, and has taken only the lowest free buckets, so nobody leaves any experiment.
-- Removing an experiment frees its buckets, and no others.
-- No change to a layer alters its name or its salt, or adds or drops another experiment, even one at 0%. `config.grow` leaves the flags and the other layers as they were.
+- An experiment is removed exactly when it's there and has no pinned keys. That frees its buckets, and no others.
+- No change to a layer alters its name or its salt, or adds or drops another experiment, even one at 0%. Adding, growing and removing leave its pins alone. `config.grow` leaves the flags and the other layers as they were, and puts nobody in another experiment.
 - A refused request changes nothing, and `widen`, `add`, `grow` and `remove` never panic.
+
+**Pins**
+- A pinned key is in its experiment, and in no other of that layer. No call that changes a configuration ends that, except unpinning that very key.
+- Pinning or unpinning a key changes no experiment's share or buckets, and nothing in a decision for a subject that has another key, or none.
+- `pin` succeeds exactly when the experiment exists and the key isn't pinned to another in that layer. A new pin goes last, and a repeated one leaves the layer as it was. `unpin` succeeds exactly when the key is pinned to that experiment, and keeps the other pins in order.
+- `pinned_keys` succeeds exactly when the experiment exists, and gives just its keys, in that order.
+- A refused request changes nothing, and none of these calls panics.
 
 **Splits**
 - Every bucket of a split belongs to one of its arms, each arm holds exactly its share, and their names differ.
@@ -148,7 +178,7 @@ A `Decision` prints as above, and is also plain data (decision.stet). Its `verdi
 - `build` refuses only for a fault that's really there, and its error names that fault. So it never refuses a sound configuration. Circles are found by Stet's graph package, and that one is real is checked on every call that reports it: `build` would panic on a false one.
 
 **Saving and loading,** up to the records that are written as JSON
-- A layer's record is always accepted, and gives back the same name, salt and experiments, with the same owner for each bucket. Any other record of a layer is refused exactly when it lists a bucket twice.
+- A layer's record is always accepted, and gives back the same name, salt and experiments, with the same owner for each bucket, and the same pins in the same order. Any other record of a layer is refused exactly when it lists a bucket twice, pins a key twice, or pins one to an experiment that it doesn't have.
 - A split's record is always accepted, and gives back the same salt and arms, with the same arm for each bucket. Any other record of a split is refused exactly when it leaves a bucket out, or lists a bucket or an arm twice.
 - Making a configuration's record, and loading one, keep its layers, and each flag's name, the flags that it needs, and its rules in order, with their names, experiments and rollouts, and each split's salt and its arms' names and buckets.
 
@@ -160,4 +190,4 @@ Apart from those about ending and panics, the proofs cover calls that return, an
 - Which error `Split.new`, or a call that changes a configuration or a layer, gives when it refuses.
 - How close percentages come, and the wording of explanations and errors.
 
-Building, deciding, exposures and changes to a split are also compared with plain models. test/large.stet runs a chain and a circle of 100,000 prerequisites, a layer of 10,000 experiments, a million decisions, 10,000 splits and a split of 100,000 arms, in about two seconds.
+Building, deciding, exposures, pins and changes to a split are also compared with plain models. test/large.stet runs a chain and a circle of 100,000 prerequisites, a layer of 10,000 experiments, a million decisions, 10,000 splits, a split of 100,000 arms and 100,000 pins, in about three seconds.
