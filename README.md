@@ -142,50 +142,62 @@ A `Decision` prints as above, and is also plain data (decision.stet). Its `verdi
 
 ## What's proved
 **Deciding**
-- A flag has the value of the first rule that takes the subject in, or of the arm that holds the subject's bucket in that rule's split, if every prerequisite is met, and otherwise its default. The same goes for every flag that it depends on.
+- If every prerequisite is met, a flag gets its value from the first rule that takes the subject in. If that rule has a split, it's the value of the subject's arm. Otherwise the flag has its default. The same goes for every flag that it depends on.
 - A decision's data names the prerequisites, rules, buckets, pins and arms that were really used, and the first thing that kept the subject out of each rule. Its `upstream` has just the flags that this one depends on, each after its own prerequisites.
 - `decide` ends without a panic, if your three functions do. It fails only for an unknown flag.
 - A bucket is worked out by the formula in NOTES.md, for every salt and key.
-- No subject gets values from two experiments of one layer, in one configuration, whether or not it's pinned.
+- Within one configuration, no key gets values from two experiments of one layer, whether or not it's pinned.
 - A flag in a decision has an exposure exactly when its value came from a rule with an experiment or a split. It names that rule, its experiment, which the subject is in, and the arm that gave the value. The exposures are in the order of `upstream`, with the flag that was asked for last.
+
+**Any change**
+- A call that's refused leaves the configuration or the layer as it was.
+- No call that changes a configuration or a layer panics, and nor do `Split.new`, `shares`, `pinned_keys` and `exposures`.
 
 **Widening and growing**
 - `widen` succeeds exactly when the rollout exists and wouldn't narrow, and changes nothing but that one percentage. Whoever is in any rollout is still in it.
 - After a widening, a subject gets that flag's value from the widened rule, or else just as it did before. So whoever got it from that rule still does. A flag that depends on this one may change with it.
-- An experiment is added or grown exactly when the request is valid and there's room. It then has the share that was asked for, and has taken only the lowest free buckets, so nobody leaves any experiment.
+- An experiment is added exactly when its name is new and there's room. It's grown exactly when it exists, wouldn't shrink and there's room. It then has the share that was asked for, and has taken only the lowest free buckets, so nobody leaves any experiment.
 - An experiment is removed exactly when it's there and has no pinned keys. That frees its buckets, and no others.
 - No change to a layer alters its name or its salt, or adds or drops another experiment, even one at 0%. Adding, growing and removing leave its pins alone. `config.grow` leaves the flags and the other layers as they were, and puts nobody in another experiment.
-- A refused request changes nothing, and `widen`, `add`, `grow` and `remove` never panic.
 
 **Pins**
 - A pinned key is in its experiment, and in no other of that layer. No call that changes a configuration ends that, except unpinning that very key.
 - Pinning or unpinning a key changes no experiment's share or buckets, and nothing in a decision for a subject that has another key, or none.
 - `pin` succeeds exactly when the experiment exists and the key isn't pinned to another in that layer. A new pin goes last, and a repeated one leaves the layer as it was. `unpin` succeeds exactly when the key is pinned to that experiment, and keeps the other pins in order.
 - `pinned_keys` succeeds exactly when the experiment exists, and gives just its keys, in that order.
-- A refused request changes nothing, and none of these calls panics.
 
 **Splits**
 - Every bucket of a split belongs to one of its arms, each arm holds exactly its share, and their names differ.
 - `Split.new` succeeds exactly when the names differ and the shares add up to 100. The arms then hold consecutive buckets from 0, in their order.
-- `reweigh` succeeds exactly when the split exists, each of its arms is named once, nothing else is, and the shares add up to 100. Each arm then has the share that was asked for, and buckets have changed hands just as the table above says.
+- `reweigh` succeeds exactly when the split exists, each of its arms is named once, nothing else is, and the shares add up to 100. Each arm then has the share that was asked for. Arms that shrank have given up their highest buckets, and those that grew, in the split's order, have each taken the lowest of them.
 - `add_arm` succeeds exactly when the split exists and the name is new, and `remove_arm` when the arm is there and at 0%. Each changes just that arm, and moves nobody.
 - No call that changes a configuration changes a subject's arm in a split, except a reweighing of that split, and then only from an arm that shrank to one that grew.
-- A refused request changes nothing, and one that's accepted changes nothing outside that split. `shares` gives each arm's name and share, in order. None of these calls panics.
+- A change to a split touches nothing outside that split.
+- `shares` gives each arm's name and share, in order.
 
 **Building**
 - A configuration holds the flags and layers that it was given, and no others. It has no missing or circular prerequisite, no missing experiment, and no two rules of a flag with one name. Each rule has a value or a split, and not both. That stays true through every change.
 - `build` refuses two flags or two layers with one name, even the very same one given twice.
-- `build` refuses only for a fault that's really there, and its error names that fault. So it never refuses a sound configuration. Circles are found by Stet's graph package, and that one is real is checked on every call that reports it: `build` would panic on a false one.
+- `build` refuses only for a fault that's really there, and its error names that fault. So it never refuses a sound configuration. For a circle, this is checked on every call: `build` follows the circle before it reports it, and would panic if it weren't real.
 
-**Saving and loading,** up to the records that are written as JSON
-- A layer's record is always accepted, and gives back the same name, salt and experiments, with the same owner for each bucket, and the same pins in the same order. Any other record of a layer is refused exactly when it lists a bucket twice, pins a key twice, or pins one to an experiment that it doesn't have.
-- A split's record is always accepted, and gives back the same salt and arms, with the same arm for each bucket. Any other record of a split is refused exactly when it leaves a bucket out, or lists a bucket or an arm twice.
-- Making a configuration's record, and loading one, keep its layers, and each flag's name, the flags that it needs, and its rules in order, with their names, experiments and rollouts, and each split's salt and its arms' names and buckets.
+**Saving and loading**
 
-Apart from those about ending and panics, the proofs cover calls that return, and none covers running out of memory. They're checked with Int values, conditions and contexts, for any three functions that you could pass (proved.stet), and those about a configuration's record with a sample type. They assume the claims of Stet's own packages. The compiler makes sure that your functions have no effects, and the package reads no clock and keeps no hidden state, so the same configuration and context give the same decision.
+Saving turns a configuration into plain records, and then writes those as JSON. Only the step to and from the records is proved. So the rules above hold across a restart only as far as this list goes, and the rest of a restart is tested.
+- A saved layer is always accepted. It comes back with the same name, salt and experiments, the same owner for each bucket, and the same pins in the same order.
+- A saved split is always accepted. It comes back with the same salt and arms, and the same arm for each bucket.
+- If you edit a file and it still reads as records, a layer is refused exactly when it lists a bucket twice, pins a key twice, or pins one to an experiment that it doesn't have. A split is refused exactly when it leaves a bucket out, or lists a bucket or an arm twice.
+- If a configuration saves and loads, it keeps its layers and its flags. Each flag keeps the names of its prerequisites, and its rules in order. Each rule keeps its name, experiment and rollout, and its split's salt, arm names and buckets.
+
+**Where the proofs stop**
+- Except where a rule says that a call ends or doesn't panic, it only covers calls that return. None covers running out of memory, or how long a call takes.
+- They're checked with sample types for values, conditions and contexts, such as Int and Bool, and not with yours. They cover any three functions that you could pass to `decide` (proved.stet).
+- They assume the claims of Stet's own packages.
+
+It's the compiler, and not a proof, that makes the same configuration and context give the same decision. It makes sure that your functions have no effects, and the package reads no clock and keeps no hidden state.
 
 ## What's only tested
-- That the JSON text reads back as the records that were written, that your values and conditions come back the same, and that a saved configuration is always accepted. That each value and condition can be read back is checked on every call of `to_json`. One test restarts after every change, and compares with a configuration that was never saved.
+- The rest of a restart: that the JSON text reads back as it was written, that a saved configuration always loads, and that flags and exposures keep their order. One test restarts after every change, and compares with a configuration that was never saved.
+- That your values and conditions come back the same, including each flag's default and the value that a prerequisite asks for. `to_json` checks on every call that each of them can be read back.
 - That calls other than `decide` end, and that those not named above don't panic. `build` does panic on more than 2^30 flags or prerequisites.
 - Which error `Split.new`, or a call that changes a configuration or a layer, gives when it refuses.
 - How close percentages come, and the wording of explanations and errors.
