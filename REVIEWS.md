@@ -46,3 +46,49 @@ All of it was from a separate program that added the package with `stet add`.
 - Values, in every place that one can go: none, infinity, NaN, extreme numbers, half a surrogate pair, and raw JSON on both sides of the limit of 10,000 levels. Whatever was saved could be loaded.
 - 2,000 random graphs of up to 13 flags with splits, whose decisions print the same after a restart and after building again.
 - Proofs: `stet prove` says that four steps in `exposures` and reweighing are "Not proved, since this program doesn't build their code". I put a slip in `exposures` and one in reweighing, and it refused both, so their claims are checked. A slip that saves the wrong value for a prerequisite passes it, as README.md allows.
+
+## 2027-01-06, at d2b6153 (a second look at the same code)
+I found one more bug about speed, and no wrong answer, lost data or panic. The bug above is still open.
+
+### Bug: a large default makes every decision 1,600 times slower, even for subjects who don't get it
+**Input.** A flag whose default is a table, such as a price list, built with `stet build`:
+```stet fragment
+type Value = on | off | prices(Map<Text, Int>)
+
+prices = Map.of(List.filled_by(10_000, n => n), n => ("sku{n}", n))
+all = Rule<Value, Int> { name: "all", value: :on }
+config = Config<Value, Int>.build([
+  Flag { name: "f", default: :prices(prices), rules: [all] },
+  Flag { name: "needs", default: :off, prerequisites: [Prerequisite { flag: "f", value: :on }], rules: [all] },
+])
+```
+Decide `f`, or `needs`, a million times, and read only `value()`. There's no condition, so this isn't the bug above.
+
+**Right answer.** Under a second. Every subject gets `on` by the rule, so the table is nowhere in any decision. The spec lets a value be of the user's own type, and README.md warns of other costs, but not of this one.
+
+**What it did.** The values are right, but it takes two minutes:
+
+| A million decisions that all give `on` | Time |
+|-|-|
+| `f`, with `off` as its default | 0.07 s |
+| `f`, with the table as the value of a later rule instead | 0.08 s |
+| `f`, as above | **124 s** |
+| `needs`, whose own values are just `on` and `off` | **118 s** |
+
+One decision takes 12 µs if the table has 1,000 entries, and 2 ms if it has 100,000. With `Frozen<Map<Text, Int>>`, the million take 0.09 s, but nothing tells a user to write that.
+
+### For the owner to decide
+I saw each of these. None breaks a stated rule.
+1. **Rolling an experiment back can replace all of its subjects.** README.md says to edit the layers and build again for a rollback, and a layer can only do that by `remove` and `add`. Add `old` at 20% and `fast-lane` at 30%, end `old`, and then take `fast-lane` back to 10% that way. Of the keys `0` to `99999`, it had 29,832 and now has 9,965, and **not one of those was in it before**. So pulling back a bad trial shows it to new people. That follows from NOTES.md's "lowest free buckets", but README.md's advice on rollbacks doesn't warn of it.
+2. **One subject's explanation prints other people's details.** A condition that fails is printed whole, so Eve's decision says `condition Set { "ann@example.com", "bob@example.com" } doesn't hold`. That matters if explanations are logged, or shown to the subject.
+3. **A decision can't be printed if `Value` is optional,** though README.md says how to use such a type. `"{decision}"` for a `Config<Int?, Int>` is the compile error `not-printable`.
+4. **A decision can't be logged as JSON,** as an exposure can. A Json record with a `Decision<Int, Int>` field is the compile error `refused`.
+5. **Text values are printed without quotes.** A prerequisite that wants `" "` and gets `""` prints `not met, as it's  and not  `, and a newline in a value starts a new line of the explanation.
+
+### What I tried
+All but the last were from separate programs that added the package with `stet add`.
+- A model in Python of NOTES.md's rules: 150 random configurations, 18,000 changes of every kind, of which 6,492 were accepted, and 315,000 decisions made by `parallel.map`. Names and salts included empty, numeric and accented ones, and `stet_version`. After every 20 changes the program restarted from a file that `jq -S` or Python had rewritten, or that had a byte-order mark and CR LF. They agreed on every value, every set of exposures, and which changes were refused.
+- Changing the user's saved types between releases: a new version with an `upgrade`, in a value, a condition, an optional, a list, a Map, a tuple and a variant, and a field that's `removed`. Old files were converted once, and not again at later restarts. If the variant around it isn't marked as saved, an old value isn't converted, but once the types are recorded the compiler refuses that change.
+- Getting around `build`: making a Config with braces, decoding one inside another record, and editing its layers in place or through `values()`. None compiles. Flags and layers kept in the user's own Bytes record build an equal configuration.
+- Size: a 57 MB file with a table of a million entries loads in 1.3 s, and 10,000 layers load in 2 s.
+- The package's 127 tests pass as JavaScript and as Wasm, so the buckets that they check are the same there.
