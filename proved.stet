@@ -246,6 +246,33 @@ pub fn growth_moves_nobody(
   config.grow(grown.layer, grown.name, percent)
 }
 
+// Rolling an experiment back brings nobody into any experiment of any layer, and takes nobody out
+// of any but that one.
+pub fn rollback_only_takes_out(
+  edit config: Config<Int, Int>,
+  rolled_back: Experiment,
+  percent: Percent,
+  watched: Experiment,
+  key: Str,
+  hooks: Hooks,
+) {
+  claim if watched.has(key, config.layers, bytes => hooks.hash(bytes)) {
+    watched.has(key, old config.layers, bytes => hooks.hash(bytes))
+  }
+
+  claim if watched != rolled_back
+      and watched.has(key, old config.layers, bytes => hooks.hash(bytes)) {
+    watched.has(key, config.layers, bytes => hooks.hash(bytes))
+  }
+
+  var layers = copy config.layers
+  edit layer = layers.get(rolled_back.layer) else return
+  if percent > (layer.share(rolled_back.name) else return) { return }
+  layer.remove(rolled_back.name)
+  layer.add(rolled_back.name, percent)
+  config = Config<Int, Int>.build(config.flags.values(), layers.values())
+}
+
 // The experiment of the rule that gave a subject a flag's value, if there is one.
 fn experiment_entered(
   config: Config<Int, Int>,
