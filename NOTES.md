@@ -11,13 +11,14 @@ None.
 5. Nobody is in two experiments of one layer of a configuration at the same time.
 6. An experiment grows only into free buckets. A request for more than remain is refused, and changes nothing.
 7. A configuration with a missing or circular prerequisite can't be built, and a sound one is never refused.
-8. Adding, growing or removing an experiment moves nobody in or out of another.
+8. Adding, growing, shrinking or removing an experiment moves nobody in or out of another.
 9. All of this lasts across a restart: a configuration that's saved and loaded is the same one, as far as my types' JSON goes.
-10. My arm in a split changes only by a reweighing, and then only from an arm that shrank to one that grew. Widening, growing and restarting never change it.
+10. My arm in a split changes only by a reweighing, and then only from an arm that shrank to one that grew. Widening, growing, shrinking an experiment and restarting never change it.
 11. Every bucket of a split belongs to exactly one arm, and each arm holds exactly its share.
 12. A decision's exposures are just the experiments and arms that really gave me its values.
-13. A pinned key is in its experiment until I unpin it, through growing and restarting.
+13. A pinned key is in its experiment until I unpin it, through growing, shrinking and restarting.
 14. Pinning or unpinning a key changes no other key's decisions, and no experiment's share.
+15. Shrinking an experiment brings nobody into it.
 
 ## Other rules that a user would notice
 - A prerequisite is met by the other flag's value, even if that's its default. Every prerequisite is decided and reported, and the reason names the first that's unmet.
@@ -28,7 +29,8 @@ None.
 - Widening promises nothing about other rules. A wider rule may take subjects from a later rule, and may change what a flag that depends on this one gives them.
 - Layers with the same salt give each subject the same bucket, so their experiments aren't independent. The same goes for splits.
 - Each configuration has its own copy of a layer. Nothing detects that two copies have grown apart, and a subject may then be in a different experiment in each.
-- An experiment takes the lowest free buckets. It can start at 0%, and can't shrink.
+- An experiment takes the lowest free buckets. It can start at 0%.
+- A subject that shrinking takes out of an experiment goes on to the flag's later rules. One of those may give it a value, and an exposure, from an experiment of another layer that it was already in.
 - An experiment can be removed unless it has pinned keys, and its buckets then go to later experiments.
 - A pin takes the place of the key's bucket in that layer, and in no other. It takes no bucket, works even at 0%, and skips no prerequisite, condition, rollout or split. Keys match exactly.
 - By rule 5, a pinned key is out of every other experiment of that layer, even the one that holds its bucket. Their rules give the pin as the reason.

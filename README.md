@@ -108,6 +108,16 @@ checkout is express by rule "trial"
 - In a decision's data, the rule's `Attempt` has the experiment in `pin`, and no `layer` bucket.
 - Pins belong to the layer, so they're saved with it, and kept when you build again from `config.layers.values()`. A version of this package from before pins refuses a file that has any, so update the readers first.
 
+## Rolling back
+To pull an experiment back, shrink it to a smaller total, down to 0%:
+
+```stet
+config.shrink("pages", "fast-lane", 10)
+```
+It keeps its lowest buckets and its pins, and its other buckets become free. So nobody enters it, and nobody moves in or out of another experiment.
+- **Growing it again may take in different subjects.** It then gets the lowest free buckets, which needn't be those that it gave up.
+- **Don't roll back by `remove` and `add`.** That gives it the lowest free buckets too, which can replace all of its subjects.
+
 ## Calls
 | Call | What it does |
 |-|-|
@@ -115,6 +125,7 @@ checkout is express by rule "trial"
 | `config.decide(flag, context, holds, key_of, hash)` | Returns a `Decision`, or fails if there's no such flag. |
 | `config.widen(flag, rule, percent)` | Widens a rollout to that total. It refuses to narrow one. |
 | `config.grow(layer, experiment, percent)` | Grows an experiment to that total, into free buckets, or refuses. |
+| `config.shrink(layer, experiment, percent)` | Shrinks an experiment to that total. It refuses a larger one, and the present one changes nothing. |
 | `config.pin(layer, experiment, key)`, `unpin(layer, experiment, key)` | Pins a key, unless it's pinned to another experiment of that layer, or unpins one that's pinned to this one. Pinning a key again changes nothing. |
 | `config.pinned_keys(layer, experiment)` | Lists an experiment's keys in the order that they were pinned. This and `unpin` take time in proportion to the layer's pins. |
 | `Split.new(salt, arms)` | Makes a split. It refuses a repeated name, and shares that don't add up to 100. |
@@ -123,16 +134,16 @@ checkout is express by rule "trial"
 | `config.shares(flag, rule)`, `split.owner(bucket)` | Says how a split is divided. |
 | `decision.exposures()` | Lists the experiments and arms that gave the subject its values. |
 | `config.to_json()`, `Config.from_json(text)` | Saves and loads a configuration, if your two types are `Json`. Saving refuses a value or a condition that couldn't be loaded. |
-| `Layer.new(name, salt)`, `add`, `grow`, `remove` | Makes a layer, and starts, grows or ends an experiment in it. It refuses to end one that has pinned keys. |
+| `Layer.new(name, salt)`, `add`, `grow`, `shrink`, `remove` | Makes a layer, and starts, grows, shrinks or ends an experiment in it. It refuses to end one that has pinned keys. |
 | `layer.share(experiment)`, `free()`, `owner(bucket)` | Says how a layer is divided. |
 
-For any other change, such as a rollback or a new experiment, edit `config.flags.values()` and `config.layers.values()`, and build again from those.
+For any other change, such as a narrower rollout or a new experiment, edit `config.flags.values()` and `config.layers.values()`, and build again from those.
 
 A `Decision` prints as above, and is also plain data (decision.stet). Its `verdict` has the reason, each prerequisite, and each rule that was tried, with its buckets and any pin. Its `upstream` has a verdict for each flag that this one depends on.
 
 ## Using it well
 - **Keep keys, salts and the hash fixed.** Changing one reshuffles the subjects. Flags that share a layer need the same kind of key. `key_of` may return none, and that subject is then in no rollout, experiment or split.
-- **Keep a layer in one Config, and grow it in one place.** A Config has its own copy of each layer. Two copies that grow separately give out the same free buckets, which puts subjects in two experiments. Other servers or devices should load what that one place saves.
+- **Keep a layer in one Config, and grow or shrink it in one place.** A Config has its own copy of each layer. Two copies that grow separately give out the same free buckets, which puts subjects in two experiments. Other servers or devices should load what that one place saves.
 - **Save a layer or a split once it has changed.** Who holds a bucket depends on the order of the changes, so one that's made again from today's percentages, by `Layer.new` or `Split.new`, may move subjects between experiments or arms.
 - **Mark your own types as saved,** with `is Json { is_saved = true }`. Otherwise `stet accept` doesn't record them, and nothing warns you that renaming a case makes a saved configuration unreadable. Only what their JSON holds is saved, so a `skip` field or the spaces in a `RawJson` won't come back.
 - **Percentages go in steps of 0.01,** as there are 10,000 buckets. The share of subjects is approximate, and only as even as your hash. A layer takes about 160 KB of memory, however little of it is used. A split takes 16 bytes for each run of buckets that one arm holds, so with its arms it's usually under 1 KB.
@@ -153,12 +164,13 @@ A `Decision` prints as above, and is also plain data (decision.stet). Its `verdi
 - A call that's refused leaves the configuration or the layer as it was.
 - No call that changes a configuration or a layer panics, and nor do `Split.new`, `shares`, `pinned_keys` and `exposures`.
 
-**Widening and growing**
+**Widening, growing and shrinking**
 - `widen` succeeds exactly when the rollout exists and wouldn't narrow, and changes nothing but that one percentage. Whoever is in any rollout is still in it.
 - After a widening, a subject gets that flag's value from the widened rule, or else just as it did before. So whoever got it from that rule still does. A flag that depends on this one may change with it.
 - An experiment is added exactly when its name is new and there's room. It's grown exactly when it exists, wouldn't shrink and there's room. It then has the share that was asked for, and has taken only the lowest free buckets, so nobody leaves any experiment.
+- An experiment is shrunk exactly when it exists and wouldn't grow. It then has the share that was asked for, in the lowest of the buckets that it held, and the rest of them are free. Nobody enters any experiment, and nobody leaves another.
 - An experiment is removed exactly when it's there and has no pinned keys. That frees its buckets, and no others.
-- No change to a layer alters its name or its salt, or adds or drops another experiment, even one at 0%. Adding, growing and removing leave its pins alone. `config.grow` leaves the flags and the other layers as they were, and puts nobody in another experiment.
+- No change to a layer alters its name or its salt, or adds or drops another experiment, even one at 0%. Adding, growing, shrinking and removing leave its pins alone. `config.grow` and `config.shrink` leave the flags and the other layers as they were, and put nobody in another experiment.
 
 **Pins**
 - A pinned key is in its experiment, and in no other of that layer. No call that changes a configuration ends that, except unpinning that very key.

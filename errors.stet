@@ -59,7 +59,7 @@ pub RolloutError is Shown {
   }
 }
 
-// Why an experiment wasn't added, grown or removed, or its pins weren't read or changed.
+// Why an experiment wasn't added, grown, shrunk or removed, or its pins weren't read or changed.
 pub type LayerError =
   | unknown_layer(Text)
   | duplicate_experiment(Text)
@@ -71,6 +71,7 @@ pub type LayerError =
   // `experiment` is the other one, which has the key now.
   | already_pinned(key: Text, experiment: Text)
   | not_pinned(key: Text, experiment: Text)
+  | would_grow(current: Percent, requested: Percent)
 
 pub LayerError is Shown {
   fn text(self) -> Text {
@@ -86,6 +87,8 @@ pub LayerError is Shown {
       :already_pinned(key, name) =>
         "key {key} is already pinned to {name} in that layer, so unpin it first"
       :not_pinned(key, name) => "key {key} isn't pinned to {name}"
+      :would_grow(current, requested) =>
+        "going from {current}% to {requested}% would take in new subjects"
     }
   }
 }

@@ -280,6 +280,27 @@ pub fn Config.grow(edit self, layer: Str, experiment: Str, percent: Percent) fai
   found.grow(experiment, percent)
 }
 
+// Rolls an experiment back to `percent` of its layer in all, as `Layer.shrink` does. That only
+// takes subjects out of it, but growing it again may take in different ones.
+pub fn Config.shrink(edit self, layer: Str, experiment: Str, percent: Percent) fails LayerError {
+  claim never panics
+  claim succeeds
+    == (old @layers.get(layer) is some(before) and before.can_shrink(experiment, percent))
+  claim if fails {
+    identical(self, old self)
+  } else {
+    (old self).layers.get(layer) is some(before)
+      and @layers.get(layer) is some(after)
+      and after.share(experiment) == percent
+      and after.is_shrunk_from(before, experiment)
+  }
+
+  claim @is_same_but_for_layer(old self, layer)
+
+  edit found = @layers.get(layer) else fail :unknown_layer(layer)
+  found.shrink(experiment, percent)
+}
+
 // Puts a key in an experiment whatever its bucket, and so out of the layer's other experiments. It
 // refuses a key that's pinned to one of those.
 pub fn Config.pin(edit self, layer: Str, experiment: Str, key: Str) fails LayerError {

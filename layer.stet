@@ -94,6 +94,20 @@ pub fn Layer.grow(edit self, experiment: Str, percent: Percent) fails LayerError
   @assign(experiment, extra)
 }
 
+// Shrinks an experiment to `percent` of the layer in all. It keeps its lowest buckets and its pins,
+// and its other buckets become free.
+pub fn Layer.shrink(edit self, experiment: Str, percent: Percent) fails LayerError {
+  claim never panics
+  claim succeeds == (old self).can_shrink(experiment, percent)
+  claim if fails { identical(self, old self) } else { @share(experiment) == percent }
+  claim @is_shrunk_from(old self, experiment)
+  claim if (old self).share(experiment) == percent { identical(self, old self) }
+
+  current = @share(experiment) else fail :unknown_experiment(experiment)
+  if percent > current { fail :would_grow(current, percent) }
+  @release(experiment, buckets_in(current) - buckets_in(percent))
+}
+
 // Ends an experiment, and frees its buckets for others. It refuses one that has pinned keys.
 pub fn Layer.remove(edit self, experiment: Str) fails LayerError {
   claim never panics
@@ -188,6 +202,27 @@ fn Layer.assign(edit self, experiment: Str, count: BucketCount) {
   }
 }
 
+// Frees the highest `count` of an experiment's buckets.
+fn Layer.release(edit self, experiment: Str, count: BucketCount) {
+  require count <= @held_by(experiment)
+  claim @held_by(experiment) == (old self).held_by(experiment) - count
+  claim @is_shrunk_from(old self, experiment)
+  claim if count == 0 { identical(self, old self) }
+
+  var left = count
+  for bucket in reverse 0..bucket_count {
+    invariant @held_by(experiment) - left == (old self).held_by(experiment) - count
+    invariant left <= @owners[..bucket].count(owner => is_held_by(owner, experiment))
+    invariant left == 0 or every higher in bucket..bucket_count { @owner(higher) != experiment }
+    invariant @is_shrunk_from(old self, experiment)
+
+    if left > 0 and is_held_by(@owners[bucket], experiment) {
+      @owners[bucket] = none
+      left -= 1
+    }
+  }
+}
+
 fn Layer.held_by(self, experiment: Str) -> BucketCount {
   @owners.count(owner => is_held_by(owner, experiment))
 }
@@ -218,6 +253,25 @@ pub spec fn Layer.took_the_lowest_buckets(self, before: Layer) -> Bool {
   every taken in 0..bucket_count {
     @owner(taken) == before.owner(taken) or every lower in 0..taken { @owner(lower) is not none }
   }
+}
+
+pub spec fn Layer.can_shrink(self, experiment: Str, percent: Percent) -> Bool {
+  @share(experiment) is some(current) and percent <= current
+}
+
+// Nothing is different, except that some of this experiment's buckets are now free. Each of those
+// is above all that it kept.
+pub spec fn Layer.is_shrunk_from(self, before: Layer, experiment: Str) -> Bool {
+  @name == before.name
+    and @salt == before.salt
+    and identical(@experiments, before.experiments)
+    and @kept_pins(before)
+    and every bucket in 0..bucket_count {
+      @owner(bucket) == before.owner(bucket)
+        or (before.owner(bucket) == experiment
+          and @owner(bucket) is none
+          and every higher in bucket..bucket_count { @owner(higher) != experiment })
+    }
 }
 
 // No experiment but this one has come or gone, even one that has no buckets.

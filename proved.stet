@@ -265,12 +265,7 @@ pub fn rollback_only_takes_out(
     watched.has(key, config.layers, bytes => hooks.hash(bytes))
   }
 
-  var layers = copy config.layers
-  edit layer = layers.get(rolled_back.layer) else return
-  if percent > (layer.share(rolled_back.name) else return) { return }
-  layer.remove(rolled_back.name)
-  layer.add(rolled_back.name, percent)
-  config = Config<Int, Int>.build(config.flags.values(), layers.values())
+  config.shrink(rolled_back.layer, rolled_back.name, percent)
 }
 
 // The experiment of the rule that gave a subject a flag's value, if there is one.
@@ -336,6 +331,7 @@ pub proof fn each_arm_holds_its_share(split: Split<Int>) {
 pub type Change =
   | widen(flag: Text, rule: Text, percent: Percent)
   | grow(layer: Text, experiment: Text, percent: Percent)
+  | shrink(layer: Text, experiment: Text, percent: Percent)
   | reweigh(flag: Text, rule: Text, shares: List<(Text, Percent)>)
   | add_arm(flag: Text, rule: Text, arm: Text, value: Int)
   | remove_arm(flag: Text, rule: Text, arm: Text)
@@ -346,6 +342,7 @@ fn apply(edit config: Config<Int, Int>, change: Change) {
   match change {
     :widen(flag, rule, percent) => config.widen(flag, rule, percent)
     :grow(layer, experiment, percent) => config.grow(layer, experiment, percent)
+    :shrink(layer, experiment, percent) => config.shrink(layer, experiment, percent)
     :reweigh(flag, rule, shares) => config.reweigh(flag, rule, shares)
     :add_arm(flag, rule, arm, value) => config.add_arm(flag, rule, arm, value)
     :remove_arm(flag, rule, arm) => config.remove_arm(flag, rule, arm)

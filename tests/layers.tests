@@ -54,7 +54,7 @@ test "an experiment at 0%, and the layer's name and salt, outlast changes to the
 }
 
 type Name = a | b | c
-type Step = add(Name, Percent) | grow(Name, Percent) | remove(Name)
+type Step = add(Name, Percent) | grow(Name, Percent) | shrink(Name, Percent) | remove(Name)
 
 // Takes the step in a model that only knows each experiment's share, and says if it was allowed.
 fn model_step(edit shares: Map<Name, Int>, step: Step) -> Bool {
@@ -63,6 +63,8 @@ fn model_step(edit shares: Map<Name, Int>, step: Step) -> Bool {
     :add(name, percent) => next.put(name, percent.units) is none
     :grow(name, percent) =>
       next.put(name, percent.units) is some(before) and before <= percent.units
+    :shrink(name, percent) =>
+      next.put(name, percent.units) is some(before) and percent.units <= before
     :remove(name) => next.swap_remove(name) is not none
   }
 
@@ -76,6 +78,7 @@ fn real_step(edit layer: Layer, step: Step) -> Bool {
     match step {
       :add(name, percent) => layer.add(name.name, percent)
       :grow(name, percent) => layer.grow(name.name, percent)
+      :shrink(name, percent) => layer.shrink(name.name, percent)
       :remove(name) => layer.remove(name.name)
     }
   } catch _ {
@@ -85,7 +88,7 @@ fn real_step(edit layer: Layer, step: Step) -> Bool {
   true
 }
 
-test "shares follow a model, and a bucket leaves its experiment only when that ends" (
+test "shares follow a model, and a bucket leaves its experiment only when that shrinks or ends" (
   steps: List<Step>,
 ) {
   var layer = Layer.new("checkout", "pepper"), shares = Map<Name, Int>()
@@ -98,10 +101,12 @@ test "shares follow a model, and a bucket leaves its experiment only when that e
     expect Name.all.all(name => layer.share(name.name)?.units == shares.get(name))
     expect layer.free().units == 10_000 - shares.values().sum()
 
+    // An experiment keeps as many of its buckets as its share allows, from the lowest up.
+    var to_keep = Map.of(Name.all, name => (copy name.name, shares.get(name) else 0))
     for bucket in 0..10_000 {
-      if before.owner(bucket) is some(owner) and layer.experiments.has(owner) {
-        expect layer.owner(bucket) == owner
-      }
+      owner = before.owner(bucket) else continue
+      expect layer.owner(bucket) == if to_keep[owner] > 0 { owner } else { none }
+      to_keep[owner] -= 1
     }
   }
 }

@@ -254,6 +254,7 @@ test "widening any rule can only move a subject to that rule" (
 type Change =
   | widen(Name, Digit, Percent)
   | grow(Trial, u8)
+  | shrink(Trial, Percent)
   | reweigh(Name, Digit, Percent)
   | pin(Trial, Digit)
   | unpin(Trial, Digit)
@@ -273,6 +274,7 @@ fn apply(edit config: Config<Int, Trait>, change: Change) -> Bool {
       }
       :pin(trial, key) => config.pin("trials", trial.name, "{key}")
       :unpin(trial, key) => config.unpin("trials", trial.name, "{key}")
+      :shrink(trial, total) => config.shrink("trials", trial.name, total)
       :grow(trial, extra) => {
         share = config.layers["trials"].share(trial.name) else panic("no experiment ends")
         config.grow("trials", trial.name, Percent.units(share.units + Int(extra)))

@@ -5,7 +5,14 @@ import ./shop { ShopConfig, ShopDecision, ShopFlag, ShopRule, Shopper, decide }
 type Trial = left | right
 type Id = Int where 0 <= it <= 3
 
-type Step = pin(Trial, Id) | unpin(Trial, Id) | grow(Trial, Percent) | start_over(Trial) | restart
+type Step =
+  | pin(Trial, Id)
+  | unpin(Trial, Id)
+  | grow(Trial, Percent)
+  | shrink(Trial, Percent)
+  | start_over(Trial)
+  | restart
+
 type Steps = List<Step> where it.size <= 16
 type Pins = List<(Trial, Id)>
 
@@ -35,7 +42,7 @@ fn model_step(edit pins: Pins, step: Step) -> Bool {
       true
     }
     :start_over(trial) => not pins.any(pin => pin.0 == trial)
-    :grow(_, _) | :restart => true
+    :grow(_, _) | :shrink(_, _) | :restart => true
   }
 }
 
@@ -48,6 +55,11 @@ fn real_step(edit config: ShopConfig, step: Step) -> Bool {
         layer = config.layers["pages"]
         share = layer.share(trial.name) else panic("both experiments are always there")
         config.grow("pages", trial.name, share + min(extra, layer.free()))
+      }
+      :shrink(trial, total) => {
+        share =
+          config.layers["pages"].share(trial.name) else panic("both experiments are always there")
+        config.shrink("pages", trial.name, min(total, share))
       }
       :start_over(trial) => {
         var layer = copy config.layers["pages"]
