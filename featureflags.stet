@@ -171,7 +171,9 @@ fn check_rules<Value: Owned, Condition: Owned>(
 // - `holds` tests one of your conditions.
 // - `key_of` gives the subject's stable key, such as an account's id, or none if it has none.
 // - `hash` has to give the same answers on every machine and in every run, as `xxh.xxh64` does.
-pub fn Config.decide<Value: Owned + Copy + Equal, Condition: Owned + Copy, Context>(
+//
+// A condition may be large, so this doesn't ask that Condition is Copy, and can't copy one.
+pub fn Config.decide<Value: Owned + Copy + Equal, Condition: Owned, Context>(
   self,
   flag: Str,
   context: Context,

@@ -37,7 +37,7 @@ pub data Experiment { layer: Text, name: Text }
 // the same subjects, and those with different salts are independent.
 pub data Rollout { percent: Percent, salt: Text }
 
-internal fn Flag.decide<Value: Owned + Copy + Equal, Condition: Owned + Copy>(
+internal fn Flag.decide<Value: Owned + Copy + Equal, Condition: Owned>(
   self,
   upstream: Map<Text, Verdict<Value, Condition>>,
   layers: Map<Text, Layer>,
@@ -92,7 +92,7 @@ fn Rule.value_at<Value: Owned, Condition: Owned>(self, bucket: Bucket?) -> read 
   @value else panic("a configuration's rule has a value or a split")
 }
 
-internal fn Rule.attempt<Value: Owned, Condition: Owned + Copy>(
+internal fn Rule.attempt<Value: Owned, Condition: Owned>(
   self,
   layers: Map<Text, Layer>,
   key: Str?,
