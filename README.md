@@ -141,6 +141,13 @@ For any other change, such as a narrower rollout or a new experiment, edit `conf
 
 A `Decision` prints as above, and is also plain data (decision.stet). Its `verdict` has the reason, each prerequisite, and each rule that was tried, with its buckets and any pin. Its `upstream` has a verdict for each flag that this one depends on.
 
+A rule's `outcome` has the condition that failed as `failed_condition(Frozen<Condition>)`, which is shared with the configuration and can outlive it. A pattern sees through that, as in `outcome is :failed_condition(:staff)`, and so does a call such as `holds(condition, shopper)`. To use `==`, write `:failed_condition(Frozen.of(:staff))`.
+
+## Large conditions and values
+A condition can be as large as you like, such as a plain Set of ids, since deciding never copies one. Printing a decision does print all of each condition that failed. A configuration keeps each condition twice, once in `flags` and once for decisions to share.
+
+Sharing a condition updates a count, which cores have to take turns at. Four cores that did nothing but decide from one configuration took about 0.5 µs longer for each condition that failed. To avoid that, `build` or load a configuration for each core.
+
 ## Using it well
 - **Keep keys, salts and the hash fixed.** Changing one reshuffles the subjects. Flags that share a layer need the same kind of key. `key_of` may return none, and that subject is then in no rollout, experiment or split.
 - **Keep a layer in one Config, and grow or shrink it in one place.** A Config has its own copy of each layer. Two copies that grow separately give out the same free buckets, which puts subjects in two experiments. Other servers or devices should load what that one place saves.
@@ -205,7 +212,7 @@ Saving turns a configuration into plain records, and then writes those as JSON. 
 - They're checked with sample types for values, conditions and contexts, such as Int and Bool, and not with yours. They cover any three functions that you could pass to `decide` (proved.stet).
 - They assume the claims of Stet's own packages.
 
-It's the compiler, and not a proof, that makes the same configuration and context give the same decision. It makes sure that your functions have no effects, and the package reads no clock and keeps no hidden state.
+It's the compiler, and not a proof, that makes the same configuration and context give the same decision. It makes sure that your functions have no effects, and the package reads no clock and keeps no hidden state. The compiler also makes sure that deciding copies no condition.
 
 ## What's only tested
 - The rest of a restart: that the JSON text reads back as it was written, that a saved configuration always loads, and that flags and exposures keep their order. One test restarts after every change, and compares with a configuration that was never saved.

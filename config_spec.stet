@@ -37,6 +37,15 @@ spec fn has_its_experiments<Value: Owned, Condition: Owned>(
   }
 }
 
+// Each flag's conditions are at the position that it has itself.
+spec fn are_conditions_of<Value: Owned, Condition: Owned>(
+  conditions: Map<Text, SharedConditions<Condition>>,
+  flags: Map<Text, Flag<Value, Condition>>,
+) -> Bool {
+  conditions.size == flags.size
+    and every at in 0..flags.size { flags.value_at(at).has_conditions(conditions.value_at(at)) }
+}
+
 // What the error says is true of these flags and layers.
 spec fn is_fault_in<Value: Owned, Condition: Owned>(
   problem: ConfigError,

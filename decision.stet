@@ -101,7 +101,8 @@ pub data Attempt<Condition: Owned> {
 // That a rule matched, or else the first thing that kept the subject out of it.
 pub type Outcome<Condition: Owned> =
   | matched
-  | failed_condition(Condition)
+  // The condition is shared with the configuration, since it may be too large to copy.
+  | failed_condition(Frozen<Condition>)
   | no_key
   | outside_experiment(Text)
   | outside_rollout

@@ -12,7 +12,7 @@ import json { Json }
 import ./buckets
 import ./decision
 import ./errors
-import ./flag as flags
+import ./flag as flags { SharedConditions }
 import ./layer as layers
 import ./split as splits
 import ./saved_config { SavedConfig, from_saved, has_same_targeting, to_saved }
@@ -52,13 +52,19 @@ pub type UnknownFlag = errors.UnknownFlag
 pub type Config<Value: Owned, Condition: Owned> {
   pub readonly flags: Map<Text, Flag<Value, Condition>>,
   pub readonly layers: Map<Text, Layer>,
+  // Each flag's conditions again, for decisions to share. It's in the order of `flags`, and is a
+  // Map so that `==` ignores that order here too.
+  conditions: Map<Text, SharedConditions<Condition>>,
 }
+  claim are_conditions_of(@conditions, @flags)
   claim is_in_dependency_order(@flags)
   claim every name, layer in @layers { layer.name == name }
   claim every name, flag in @flags { flag.name == name }
   claim every _, flag in @flags { has_distinct_rules(flag) }
   claim every _, flag in @flags { has_values_or_splits(flag) }
   claim every _, flag in @flags { has_its_experiments(flag, @layers) }
+
+pub Config is Equal
 
 // Checks flags, which may be in any order, and the layers that their experiments are in.
 pub fn Config.build<Value: Owned + Copy, Condition: Owned + Copy>(
@@ -121,7 +127,28 @@ pub fn Config.build<Value: Owned + Copy, Condition: Owned + Copy>(
     flags_by_name[flag.name] = flag
   }
 
-  Config { flags: in_dependency_order(flags_by_name), layers: layers_by_name }
+  ordered = in_dependency_order(flags_by_name)
+  conditions = share_conditions(ordered)
+  Config { flags: ordered, layers: layers_by_name, conditions }
+}
+
+fn share_conditions<Value: Owned, Condition: Owned + Copy>(
+  flags: Map<Text, Flag<Value, Condition>>,
+) -> Map<Text, SharedConditions<Condition>> {
+  claim are_conditions_of(result, flags)
+
+  var conditions = Map<Text, SharedConditions<Condition>>()
+  for at in 0..flags.size {
+    invariant conditions.size == at
+    invariant every done in 0..at {
+      conditions.key_at(done) == flags.key_at(done)
+        and flags.value_at(done).has_conditions(conditions.value_at(done))
+    }
+
+    conditions[flags.key_at(at)] = flags.value_at(at).share_conditions()
+  }
+
+  conditions
 }
 
 fn check_rules<Value: Owned, Condition: Owned>(
@@ -216,7 +243,8 @@ pub fn Config.decide<Value: Owned + Copy + Equal, Condition: Owned, Context>(
     @has_flags_at(result.upstream, upstream_of(@flags[flag], @flags))
   }
 
-  found = @flags.get(flag) else fail UnknownFlag { flag }
+  asked = @flags.position(flag) else fail UnknownFlag { flag }
+  found = @flags.value_at(asked)
   key = key_of(context)
 
   var upstream = Map<Text, Verdict<Value, Condition>>()
@@ -228,13 +256,26 @@ pub fn Config.decide<Value: Owned + Copy + Equal, Condition: Owned, Context>(
       @calls_for(name, verdict, upstream, key, condition => holds(condition, context), hash)
     }
 
-    next = @flags.value_at(position)
-      .decide(upstream, @layers, key, condition => holds(condition, context), hash)
+    next = @flags.value_at(position).decide(
+      @conditions.value_at(position),
+      upstream,
+      @layers,
+      key,
+      condition => holds(condition, context),
+      hash,
+    )
     prove not upstream.has(@flags.key_at(position))
     upstream[@flags.key_at(position)] = next
   }
 
-  verdict = found.decide(upstream, @layers, key, condition => holds(condition, context), hash)
+  verdict = found.decide(
+    @conditions.value_at(asked),
+    upstream,
+    @layers,
+    key,
+    condition => holds(condition, context),
+    hash,
+  )
   Decision { verdict, upstream }
 }
 

@@ -37,14 +37,27 @@ pub data Experiment { layer: Text, name: Text }
 // the same subjects, and those with different salts are independent.
 pub data Rollout { percent: Percent, salt: Text }
 
+// The conditions of each of a flag's rules, in a form that a decision can hold without a copy.
+internal type SharedConditions<Condition: Owned> = List<List<Frozen<Condition>>>
+
+internal fn Flag.share_conditions<Value: Owned, Condition: Owned + Copy>(
+  self,
+) -> SharedConditions<Condition> {
+  claim @has_conditions(result)
+
+  @rules.map(rule => rule.when.map(condition => Frozen.of(condition)))
+}
+
 internal fn Flag.decide<Value: Owned + Copy + Equal, Condition: Owned>(
   self,
+  conditions: SharedConditions<Condition>,
   upstream: Map<Text, Verdict<Value, Condition>>,
   layers: Map<Text, Layer>,
   key: Str?,
   holds: pure fn(Condition) -> Bool,
   hash: pure fn([u8]) -> u64,
 ) -> Verdict<Value, Condition> {
+  proved require @has_conditions(conditions)
   proved require every each in @prerequisites { upstream.has(each.flag) }
   proved require every rule in @rules { rule.has_its_layer(layers) }
   proved require every rule in @rules { rule.value_and_split_count() == 1 }
@@ -68,8 +81,8 @@ internal fn Flag.decide<Value: Owned + Copy + Equal, Condition: Owned>(
     return verdict
   }
 
-  for rule in @rules {
-    attempt = rule.attempt(layers, key, holds, hash)
+  for at, rule in @rules {
+    attempt = rule.attempt(conditions[at], layers, key, holds, hash)
     is_match = attempt.outcome is :matched
     if is_match {
       verdict.value = rule.value_at(attempt.split?.bucket)
@@ -94,18 +107,20 @@ fn Rule.value_at<Value: Owned, Condition: Owned>(self, bucket: Bucket?) -> read 
 
 internal fn Rule.attempt<Value: Owned, Condition: Owned>(
   self,
+  conditions: [Frozen<Condition>],
   layers: Map<Text, Layer>,
   key: Str?,
   holds: pure fn(Condition) -> Bool,
   hash: pure fn([u8]) -> u64,
 ) -> Attempt<Condition> {
+  proved require @has_conditions(conditions)
   proved require @has_its_layer(layers)
   claim never panics
   claim (result.outcome is :matched) == @takes_in(layers, key, holds, hash)
   claim @is_reported_by(result, layers, key, holds, hash)
 
-  if @when.first_where(condition => not holds(condition)) is some(condition) {
-    return Attempt { rule: @name, outcome: :failed_condition(condition) }
+  if @when.find_where(condition => not holds(condition)) is some(at) {
+    return Attempt { rule: @name, outcome: :failed_condition(conditions[at]) }
   }
 
   var attempt = Attempt<Condition> { rule: @name, outcome: :matched }

@@ -160,7 +160,7 @@ spec fn Rule.is_reported_by<Value: Owned, Condition: Owned>(
       @takes_in(layers, key, holds, hash) and names_place_in_layer and names_rollout_bucket
     :failed_condition(failed) => names_no_bucket
       and @when.find_where(condition => not holds(condition)) is some(first)
-      and identical(@when[first], failed)
+      and identical(@when[first], failed.value)
     :no_key => meets_conditions
       and names_no_bucket
       and key is none
@@ -216,6 +216,22 @@ internal spec fn Flag.is_same_but_for_split<Value: Owned, Condition: Owned>(
 
 internal spec fn Flag.needs<Value: Owned, Condition: Owned>(self, other: Str) -> Bool {
   any each in @prerequisites { each.flag == other }
+}
+
+// These are the very conditions that the flag's rules have, rule for rule and in order.
+internal spec fn Flag.has_conditions<Value: Owned, Condition: Owned>(
+  self,
+  conditions: [List<Frozen<Condition>>],
+) -> Bool {
+  conditions.size == @rules.size
+    and every at, rule in @rules { rule.has_conditions(conditions[at]) }
+}
+
+spec fn Rule.has_conditions<Value: Owned, Condition: Owned>(
+  self,
+  conditions: [Frozen<Condition>],
+) -> Bool {
+  conditions.size == @when.size and every at, own in @when { identical(own, conditions[at].value) }
 }
 
 spec fn Rule.has_its_layer<Value: Owned, Condition: Owned>(self, layers: Map<Text, Layer>) -> Bool {

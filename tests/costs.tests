@@ -44,3 +44,10 @@ test "a long allowlist costs no more than a short one, for a subject that isn't 
   expect decide(long, flag, 0).value() == :off and decide(long, flag, 10_000_000).value() == :on
   expect cost(long, flag, 0) == cost(fleet_of(:off, [allowlist(10)]), flag, 0)
 }
+
+test "a decision still has the condition that failed, after its configuration is gone" {
+  decision = decide(fleet_of(:off, [allowlist(2), allowlist(1)]), "f", 10_000_001)
+  :failed_condition(condition) = decision.verdict.attempts[0].outcome else panic("one failed")
+  expect condition.value == allowlist(1)
+  expect "{decision}".ends_with(`condition one_of(Set { "10000000" }) doesn't hold`)
+}

@@ -53,7 +53,7 @@ test "a rule reports a condition before a missing key, and its experiment before
 
   stranger = decide(config, "cart", Shopper { id: none, country: "FR" }).verdict
   expect stranger.attempts
-    == [Attempt { rule: "trial", outcome: :failed_condition(:country("NZ")) }]
+    == [Attempt { rule: "trial", outcome: :failed_condition(Frozen.of(:country("NZ"))) }]
 
   staff = config.decide("cart", Shopper { is_staff: true }, holds, key_of, _ => 5000).verdict
   layer = LayerBucket { layer: "pages", bucket: 5000, owner: none }

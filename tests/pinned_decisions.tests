@@ -109,7 +109,7 @@ test "so can a condition or a prerequisite, and a pin counts in the flag that's 
   config = with_7_pinned(ShopConfig.build([staff, banner], [pages(0)]))
 
   expect for_7(config, "staff").verdict.attempts
-    == [Attempt { rule: "trial", outcome: :failed_condition(:staff) }]
+    == [Attempt { rule: "trial", outcome: :failed_condition(Frozen.of(:staff)) }]
   expect for_7(config, "banner").verdict.reason == :unmet_prerequisite("staff")
 
   exposures = decide(config, "banner", Shopper { id: 7, is_staff: true }).exposures()

@@ -35,7 +35,7 @@ test "an unmet prerequisite gives the default, and can be followed to its cause"
   expect decision.verdict.reason == :unmet_prerequisite("payments")
   expect decision.verdict.prerequisites.map(check => check.is_met()) == [true, false]
   expect decision.upstream["payments"].reason == :unmet_prerequisite("ledger")
-  expect decision.upstream["ledger"].attempts[0].outcome == :failed_condition(:staff)
+  expect decision.upstream["ledger"].attempts[0].outcome == :failed_condition(Frozen.of(:staff))
 }
 
 test "another flag's default can meet a prerequisite" {

@@ -21,7 +21,7 @@ test "the first rule that matches wins, and later ones aren't tried" {
 test "a rule that's passed over names the first condition that failed" {
   decision = decide(ShopConfig.build([checkout()]), "checkout", Shopper {})
   expect decision.value() == :one_page and decision.verdict.reason == :rule("locals")
-  expect decision.verdict.attempts[0].outcome == :failed_condition(:staff)
+  expect decision.verdict.attempts[0].outcome == :failed_condition(Frozen.of(:staff))
 }
 
 test "a subject that no rule matches gets the default" {
@@ -29,7 +29,9 @@ test "a subject that no rule matches gets the default" {
   decision = decide(ShopConfig.build([checkout()]), "checkout", abroad)
   expect decision.value() == :classic and decision.verdict.reason == :no_rule_matched
   expect decision.verdict.attempts.size == 2
-  expect decision.verdict.attempts.all(each => each.outcome == :failed_condition(:country("NZ")))
+  expect decision.verdict.attempts.all(
+    each => each.outcome == :failed_condition(Frozen.of(:country("NZ")))
+  )
 }
 
 test "a rule with no conditions matches everyone" (shopper: Shopper) {

@@ -53,7 +53,7 @@ test "a subject that a condition or the rollout keeps out has no arm" {
 
   flag.rules[0].when = [:staff]
   expect decide_at(ShopConfig.build([flag]), "checkout", none).verdict.attempts
-    == [Attempt { rule: "designs", outcome: :failed_condition(:staff) }]
+    == [Attempt { rule: "designs", outcome: :failed_condition(Frozen.of(:staff)) }]
 }
 
 test "a prerequisite sees the arm's value" {
