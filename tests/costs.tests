@@ -4,7 +4,7 @@ import featureflags { Config, Decision, Flag, Prerequisite, Rule }
 import sim
 import ./shop { hash }
 
-type Value = on | off
+type Value = on | off | prices(Map<Text, Int>)
 type Condition = one_of(Set<Text>)
 type Fleet = Config<Value, Condition>
 
@@ -38,6 +38,10 @@ fn allowlist(size: Size) -> Condition {
   :one_of(Set.of(List.filled_by(size, n => "{10_000_000 + n}")))
 }
 
+fn prices(size: Size) -> Value {
+  :prices(Map.of(List.filled_by(size, n => n), n => ("sku{n}", n)))
+}
+
 test "a long allowlist costs no more than a short one, for a subject that isn't on it" {
   flag = each("f", "needs")
   long = fleet_of(:off, [allowlist(10_000)])
@@ -50,4 +54,11 @@ test "a decision still has the condition that failed, after its configuration is
   :failed_condition(condition) = decision.verdict.attempts[0].outcome else panic("one failed")
   expect condition.value == allowlist(1)
   expect "{decision}".ends_with(`condition one_of(Set { "10000000" }) doesn't hold`)
+}
+
+test "a large default costs nothing when a rule gives another value" {
+  flag = each("f", "needs")
+  large = fleet_of(prices(10_000), [])
+  expect decide(large, flag, 0).value() == :on
+  expect cost(large, flag, 0) == cost(fleet_of(:off, []), flag, 0)
 }
