@@ -148,6 +148,10 @@ A condition can be as large as you like, such as a plain Set of ids, since decid
 
 Sharing a condition updates a count, which cores have to take turns at. Four cores that did nothing but decide from one configuration took about 0.5 µs longer for each condition that failed. To avoid that, `build` or load a configuration for each core.
 
+The size of a value makes no difference unless the decision gives or compares it. **One that it does give or compare costs time:**
+- A decision copies the value that each of its flags gets, including those that it depends on, and the value that each of their prerequisites asks for. For a table of 10,000 prices, each copy takes about 120 µs. To avoid that, keep the table in a `Frozen`, as in `prices(Frozen<Map<Text, Int>>)`, which is shared and not copied.
+- A prerequisite compares two values, and two equal tables are compared entry by entry, even in a `Frozen`. To avoid that, have it ask for a small value, such as `on`.
+
 ## Using it well
 - **Keep keys, salts and the hash fixed.** Changing one reshuffles the subjects. Flags that share a layer need the same kind of key. `key_of` may return none, and that subject is then in no rollout, experiment or split.
 - **Keep a layer in one Config, and grow or shrink it in one place.** A Config has its own copy of each layer. Two copies that grow separately give out the same free buckets, which puts subjects in two experiments. Other servers or devices should load what that one place saves.

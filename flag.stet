@@ -2,7 +2,9 @@
 part flag_spec
 
 import ./buckets { Bucket, Percent, bucket_of, buckets_in }
-import ./decision { Attempt, LayerBucket, PrerequisiteCheck, RolloutBucket, SplitBucket, Verdict }
+import ./decision {
+  Attempt, LayerBucket, PrerequisiteCheck, Reason, RolloutBucket, SplitBucket, Verdict,
+}
 import ./layer { Layer }
 import ./split { Split }
 
@@ -68,32 +70,22 @@ internal fn Flag.decide<Value: Owned + Copy + Equal, Condition: Owned>(
     PrerequisiteCheck { flag: each.flag, wanted: each.value, actual: upstream[each.flag].value }
   })
 
-  var verdict = Verdict<Value, Condition> {
-    flag: @name,
-    value: @default,
-    reason: :no_rule_matched,
-    prerequisites,
-    attempts: [],
+  // A value may be large, so none is copied into the verdict until it's known to be the one.
+  if prerequisites.find_where(check => not check.is_met()) is some(at) {
+    reason = Reason.unmet_prerequisite(@prerequisites[at].flag)
+    return Verdict { flag: @name, value: @default, reason, prerequisites, attempts: [] }
   }
 
-  if verdict.prerequisites.find_where(check => not check.is_met()) is some(at) {
-    verdict.reason = :unmet_prerequisite(@prerequisites[at].flag)
-    return verdict
-  }
-
+  var attempts = List<Attempt<Condition>>()
   for at, rule in @rules {
-    attempt = rule.attempt(conditions[at], layers, key, holds, hash)
-    is_match = attempt.outcome is :matched
-    if is_match {
-      verdict.value = rule.value_at(attempt.split?.bucket)
-      verdict.reason = :rule(rule.name)
+    attempts.push(rule.attempt(conditions[at], layers, key, holds, hash))
+    if attempts[at].outcome is :matched {
+      value = rule.value_at(attempts[at].split?.bucket)
+      return Verdict { flag: @name, value, reason: :rule(rule.name), prerequisites, attempts }
     }
-
-    verdict.attempts.push(attempt)
-    if is_match { break }
   }
 
-  verdict
+  Verdict { flag: @name, value: @default, reason: :no_rule_matched, prerequisites, attempts }
 }
 
 // What a rule gives a subject that it has taken in, who has this bucket if the rule has a split.

@@ -2,7 +2,7 @@
 import featureflags { Config, Flag, Prerequisite, Rule }
 import xxh
 
-type Value = on | off
+type Value = on | off | prices(Map<Text, Int>)
 type Condition = one_of(Set<Text>)
 type Fleet = Config<Value, Condition>
 
@@ -50,4 +50,7 @@ fn compare(what: Str, large: Fleet, small: Fleet, expected: Value) {
 
 fn main() {
   compare("10,000 ids", fleet_of(:off, [allowlist(10_000)]), fleet_of(:off, [allowlist(10)]), :off)
+
+  prices = Map.of(List.filled_by(10_000, n => n), n => ("sku{n}", n))
+  compare("10,000 prices", fleet_of(:prices(prices), []), fleet_of(:off, []), :on)
 }

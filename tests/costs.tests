@@ -4,7 +4,7 @@ import featureflags { Arm, Config, Decision, Flag, Prerequisite, Rollout, Rule, 
 import sim
 import ./shop { hash }
 
-type Value = on | off | prices(Map<Text, Int>)
+type Value = on | off | prices(Map<Text, Int>) | shared_prices(Frozen<Map<Text, Int>>)
 type Condition = one_of(Set<Text>)
 type Fleet = Config<Value, Condition>
 
@@ -61,6 +61,14 @@ test "a large default costs nothing when a rule gives another value" {
   large = fleet_of(prices(10_000), [])
   expect decide(large, flag, 0).value() == :on
   expect cost(large, flag, 0) == cost(fleet_of(:off, []), flag, 0)
+}
+
+test "a value that's given costs nothing for what it keeps in a Frozen" {
+  flag = each("f", "needs")
+  :prices(table) = prices(10_000) else panic("that's a table")
+  large = fleet_of(:shared_prices(Frozen.of(table)), [allowlist(10)])
+  expect decide(large, "f", 0).value() is :shared_prices(_)
+  expect cost(large, flag, 0) == cost(fleet_of(:off, [allowlist(10)]), flag, 0)
 }
 
 // In a generated fleet, the price table may be in any of the places that a value can be.
