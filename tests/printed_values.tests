@@ -1,12 +1,11 @@
 // How values and conditions are printed in an explanation.
-import featureflags { Config, Flag, Prerequisite }
-import ./shop { hash }
+import featureflags { Arm, Config, Flag, Prerequisite, Rule, Split }
 
 type Texts = Config<Text, Text>
 
-// No condition holds.
+// No condition holds, and the subject has bucket 0.
 fn explain(config: Texts, flag: Str) -> Text {
-  "{config.decide(flag, 0, (_, _) => false, _ => none, hash)}"
+  "{config.decide(flag, 0, (_, _) => false, _ => "key", _ => 0)}"
 }
 
 fn footer_with(banner: Str) -> Texts {
@@ -29,4 +28,63 @@ test "text that couldn't be read is quoted, and other text isn't" {
 
   expect explain(footer_with("Big sale"), "banner")
     == "banner is Big sale by default, as no rule matched"
+}
+
+// The characters that matter and some that don't, each with how it's written between quotes.
+table Character | plain: Str | quoted: Str {
+  space         | " "        | " "
+  line_feed     | "\n"       | `\n`
+  carriage      | "\r"       | `\r`
+  quote         | `"`        | `\"`
+  backslash     | `\`        | `\\`
+  letter        | "n"        | "n"
+  accented      | "é"        | "é"
+  tab           | "\t"       | "\t"
+}
+
+// Deciding "top" reports the text in every place that a value or a condition can be.
+fn everywhere(text: Str) -> Texts {
+  split = Split<Text>.new("salt", [Arm { name: "a", value: text, share: 100 }])
+  Texts.build([
+    Flag {
+      name: "ruled",
+      default: "other",
+      rules: [
+        Rule { name: "few", when: [text], value: "other" },
+        Rule { name: "all", value: text },
+      ],
+    },
+    Flag { name: "split", default: "other", rules: [Rule { name: "arms", split }] },
+    Flag {
+      name: "top",
+      default: text,
+      prerequisites: [
+        Prerequisite { flag: "ruled", value: text },
+        Prerequisite { flag: "split", value: "other" },
+        Prerequisite { flag: "plain", value: text },
+      ],
+    },
+    Flag { name: "plain", default: "other" },
+  ])
+}
+
+test "any text can be read wherever it's printed, and adds no line" (characters: List<Character>) {
+  text = characters.map(character => character.plain).join("")
+  needs_quotes = characters is [] | [:space, ..] | [.., :space]
+    or characters.any(character => character is :line_feed | :carriage)
+  escaped = characters.map(character => character.quoted).join("")
+  words = if needs_quotes { "\"{escaped}\"" } else { text }
+
+  expect explain(everywhere(text), "top") == """
+    top is {words} by default, as prerequisite split isn't met
+      prerequisite ruled: met, as it's {words}
+      prerequisite split: not met, as it's {words} and not other
+      prerequisite plain: not met, as it's other and not {words}
+    plain is other by default, as no rule matched
+    split is {words} by rule "arms"
+      rule "arms": matched; split bucket 0 belongs to arm a
+    ruled is {words} by rule "all"
+      rule "few": condition {words} doesn't hold
+      rule "all": matched
+    """
 }
