@@ -19,6 +19,7 @@ None.
 13. A pinned key is in its experiment until I unpin it, through growing, shrinking and restarting.
 14. Pinning or unpinning a key changes no other key's decisions, and no experiment's share.
 15. Shrinking an experiment brings nobody into it.
+16. No value or condition adds a line to an explanation.
 
 ## Other rules that a user would notice
 - A prerequisite is met by the other flag's value, even if that's its default. Every prerequisite is decided and reported, and the reason names the first that's unmet.

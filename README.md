@@ -143,6 +143,15 @@ A `Decision` prints as above, and is also plain data (decision.stet). Its `verdi
 
 A rule's `outcome` has the condition that failed as `failed_condition(Frozen<Condition>)`, which is shared with the configuration and can outlive it. A pattern sees through that, as in `outcome is :failed_condition(:staff)`, and so does a call such as `holds(condition, shopper)`. To use `==`, write `:failed_condition(Frozen.of(:staff))`.
 
+## How values and conditions print
+Each prints as its type does. If that would be nothing, begin or end with a space, or hold a line feed or a carriage return, it's put in double quotes, with `\n`, `\r`, `\"` and `\\` for those characters. So no value or condition adds a line:
+```text
+footer is "Sale\n\"now\"" by default, as prerequisite banner isn't met
+  prerequisite banner: not met, as it's "" and not " "
+banner is "" by default, as no rule matched
+```
+The names of flags, rules, layers, experiments and arms print just as they are.
+
 ## Large conditions and values
 A condition can be as large as you like, such as a plain Set of ids, since deciding never copies one. Printing a decision does print all of each condition that failed. A configuration keeps each condition twice, once in `flags` and once for decisions to share.
 
@@ -170,6 +179,7 @@ The size of a value makes no difference unless the decision gives or compares it
 - A bucket is worked out by the formula in NOTES.md, for every salt and key.
 - Within one configuration, no key gets values from two experiments of one layer, whether or not it's pinned.
 - A flag in a decision has an exposure exactly when its value came from a rule with an experiment or a split. It names that rule, its experiment, which the subject is in, and the arm that gave the value. The exposures are in the order of `upstream`, with the flag that was asked for last.
+- The step that quotes a value or a condition leaves no line feed or carriage return in any text. That an explanation puts each of them through that step is only tested.
 
 **Any change**
 - A call that's refused leaves the configuration or the layer as it was.

@@ -17,20 +17,21 @@ fn Verdict.lines<Value: Owned + Equal + Shown, Condition: Owned + Shown>(self) -
     :no_rule_matched => "by default, as no rule matched"
   }
 
-  var lines: List<Text> = ["{@flag} is {@value} {why}"]
+  var lines: List<Text> = ["{@flag} is {legible("{@value}")} {why}"]
   for check in @prerequisites { lines.push("  prerequisite {check.flag}: {check.words()}") }
   for attempt in @attempts { lines.push("  rule \"{attempt.rule}\": {attempt.words()}") }
   lines
 }
 
 fn PrerequisiteCheck.words<Value: Owned + Equal + Shown>(self) -> Text {
-  if @is_met() { "met, as it's {@actual}" } else { "not met, as it's {@actual} and not {@wanted}" }
+  if @is_met() { return "met, as it's {legible("{@actual}")}" }
+  "not met, as it's {legible("{@actual}")} and not {legible("{@wanted}")}"
 }
 
 fn Attempt.words<Condition: Owned + Shown>(self) -> Text {
   var words = match @outcome {
     :matched => "matched"
-    :failed_condition(condition) => "condition {condition} doesn't hold"
+    :failed_condition(condition) => "condition {legible("{condition}")} doesn't hold"
     :no_key => "the subject has no key"
     :outside_experiment(name) => "outside experiment {name}"
     :outside_rollout => "outside the rollout"
@@ -56,6 +57,18 @@ fn Attempt.words<Condition: Owned + Shown>(self) -> Text {
   }
 
   words
+}
+
+// The text of a value or a condition, in quotes if it would be hard to see or would break its line.
+fn legible(text: Str) -> Text {
+  claim not result.bytes.has('\n') and not result.bytes.has('\r')
+
+  has_unseen_end = text.is_empty() or text.starts_with(" ") or text.ends_with(" ")
+  if not (has_unseen_end or text.has('\n') or text.has('\r')) { return text }
+
+  // Backslashes go first, since the other escapes add some.
+  escaped = text.replace(`\`, `\\`).replace(`"`, `\"`).replace("\n", `\n`).replace("\r", `\r`)
+  "\"{escaped}\""
 }
 
 pub Exposure is Shown {
