@@ -88,3 +88,21 @@ test "any text can be read wherever it's printed, and adds no line" (characters:
       rule "all": matched
     """
 }
+
+test "an optional value prints as what it holds, or as none" {
+  config = Config<Int?, Text>.build([
+    Flag {
+      name: "limit",
+      default: none,
+      rules: [Rule { name: "staff", when: ["staff"], value: some(5) }],
+    },
+  ])
+
+  (role, line) = each(
+    ("staff", `limit is 5 by rule "staff"`),
+    ("shopper", "limit is none by default, as no rule matched"),
+  )
+
+  decision = config.decide("limit", role, (wanted, actual) => wanted == actual, _ => none, _ => 0)
+  expect "{decision}".lines()[0] == line
+}
