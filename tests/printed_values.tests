@@ -1,12 +1,14 @@
 // How values and conditions are printed in an explanation.
-import featureflags { Arm, Config, Flag, Prerequisite, Rule, Split }
+import featureflags { Arm, Config, Decision, Flag, Prerequisite, Rule, Split }
 
 type Texts = Config<Text, Text>
 
 // No condition holds, and the subject has bucket 0.
-fn explain(config: Texts, flag: Str) -> Text {
-  "{config.decide(flag, 0, (_, _) => false, _ => "key", _ => 0)}"
+fn decide<T: Owned + Copy + Equal>(config: Config<T, T>, flag: Str) -> Decision<T, T> {
+  config.decide(flag, 0, (_, _) => false, _ => "key", _ => 0)
 }
+
+fn explain(config: Texts, flag: Str) -> Text { "{decide(config, flag)}" }
 
 fn footer_with(banner: Str) -> Texts {
   Texts.build([
@@ -42,29 +44,26 @@ table Character | plain: Str | quoted: Str {
   tab           | "\t"       | "\t"
 }
 
-// Deciding "top" reports the text in every place that a value or a condition can be.
-fn everywhere(text: Str) -> Texts {
-  split = Split<Text>.new("salt", [Arm { name: "a", value: text, share: 100 }])
-  Texts.build([
+// Deciding "top" reports `value` in every place that a value or a condition can be.
+fn everywhere<T: Owned + Copy>(value: T, other: T) -> Config<T, T> {
+  split = Split<T>.new("salt", [Arm { name: "a", value, share: 100 }])
+  Config<T, T>.build([
     Flag {
       name: "ruled",
-      default: "other",
-      rules: [
-        Rule { name: "few", when: [text], value: "other" },
-        Rule { name: "all", value: text },
-      ],
+      default: other,
+      rules: [Rule { name: "few", when: [value], value: other }, Rule { name: "all", value }],
     },
-    Flag { name: "split", default: "other", rules: [Rule { name: "arms", split }] },
+    Flag { name: "split", default: other, rules: [Rule { name: "arms", split }] },
     Flag {
       name: "top",
-      default: text,
+      default: value,
       prerequisites: [
-        Prerequisite { flag: "ruled", value: text },
-        Prerequisite { flag: "split", value: "other" },
-        Prerequisite { flag: "plain", value: text },
+        Prerequisite { flag: "ruled", value },
+        Prerequisite { flag: "split", value: other },
+        Prerequisite { flag: "plain", value },
       ],
     },
-    Flag { name: "plain", default: "other" },
+    Flag { name: "plain", default: other },
   ])
 }
 
@@ -75,7 +74,7 @@ test "any text can be read wherever it's printed, and adds no line" (characters:
   escaped = characters.map(character => character.quoted).join("")
   words = if needs_quotes { "\"{escaped}\"" } else { text }
 
-  expect explain(everywhere(text), "top") == """
+  expect explain(everywhere<Text>(text, "other"), "top") == """
     top is {words} by default, as prerequisite split isn't met
       prerequisite ruled: met, as it's {words}
       prerequisite split: not met, as it's {words} and not other
@@ -105,4 +104,24 @@ test "an optional value prints as what it holds, or as none" {
 
   decision = config.decide("limit", role, (wanted, actual) => wanted == actual, _ => none, _ => 0)
   expect "{decision}".lines()[0] == line
+}
+
+test "any optional prints as what it holds or as none, wherever it is" (
+  characters: List<Character>?,
+) {
+  text = characters.map(list => list.map(character => character.plain).join(""))
+  decision = decide(everywhere<Text?>(text, "other"), "top")
+  expect "{decision}" == explain(everywhere<Text>(text else "none", "other"), "top")
+}
+
+type Price = Int where it >= 0
+
+Price is Shown {
+  fn text(self) -> Text { "{Int(self)}\ncents" }
+}
+
+test "a type's own words are kept, and are quoted if need be" {
+  expected = explain(everywhere<Text>("5\ncents", "6\ncents"), "top")
+  expect "{decide(everywhere<Price>(5, 6), "top")}" == expected
+  expect "{decide(everywhere<Price?>(5, 6), "top")}" == expected
 }
