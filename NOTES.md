@@ -44,6 +44,7 @@ None.
 - A reweighing gives every arm its share, once each and in any order. Each arm that shrinks gives up its highest buckets. The arms that grow, in the split's order, each take the lowest of those. No other bucket changes hands.
 - An arm is added last and at 0%, and can only be removed at 0%. A refused change to a split says why, and changes nothing.
 - A decision has an exposure for each of its flags whose value came from a rule with an experiment or a split, even if a prerequisite was unmet. They're in the order of `upstream`, and the flag that was asked for is last.
+- An optional that holds none, or the text `none`, prints as `none` too. Only the decision's data tells them apart.
 - A configuration keeps and saves its flags with each after its prerequisites, which may not be the order given.
 - Loading refuses an unknown field, a bucket that's listed twice, a key that's pinned twice in a layer, a pin to an experiment that the layer doesn't have, and a split that leaves a bucket out or repeats an arm's name.
 - A layer is only saved with a `pins` field if it has pins. A build from before pins refuses a file that has one.

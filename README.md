@@ -152,6 +152,8 @@ banner is "" by default, as no rule matched
 ```
 The names of flags, rules, layers, experiments and arms print just as they are.
 
+An optional prints as what it holds, or as `none`. Since an optional isn't `Shown`, a generic function of yours that prints a decision has to ask for this package's `Printable` in place of `Shown`, as in `<Value: Owned + Equal + Printable>`. Every type that's `Shown` meets it, with nothing to write.
+
 ## Large conditions and values
 A condition can be as large as you like, such as a plain Set of ids, since deciding never copies one. Printing a decision does print all of each condition that failed. A configuration keeps each condition twice, once in `flags` and once for decisions to share.
 

@@ -2,6 +2,7 @@
 part wording
 
 import json { Json }
+import type_parts { Optional }
 import ./buckets { Bucket, Percent, buckets_in }
 import ./flag { Experiment }
 

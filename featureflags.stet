@@ -41,6 +41,7 @@ pub type LayerBucket = decision.LayerBucket
 pub type RolloutBucket = decision.RolloutBucket
 pub type SplitBucket = decision.SplitBucket
 pub type Bucket = buckets.Bucket
+pub trait Printable = decision.Printable
 
 pub type ConfigError = errors.ConfigError
 pub type LayerError = errors.LayerError

@@ -1,8 +1,21 @@
 // Puts a decision into words.
 part of decision
 
+// What an explanation can print: any type that can be interpolated, or an optional of one.
+pub trait Printable { printed(self) -> Text uses nothing }
+
+Optional<T: Printable> is Printable {
+  fn printed(self) -> Text {
+    if self is some(value) { value.printed() } else { "none" }
+  }
+}
+
+every other prelude.Shown is Printable {
+  fn printed(self) -> Text { "{self}" }
+}
+
 // A paragraph for the flag that was asked for, and then one for each flag that it depends on.
-pub Decision<Value: Owned + Equal + Shown, Condition: Owned + Shown> is Shown {
+pub Decision<Value: Owned + Equal + Printable, Condition: Owned + Printable> is Shown {
   fn text(self) -> Text {
     var lines = @verdict.lines()
     for position in reverse 0..@upstream.size { lines.append(@upstream.value_at(position).lines()) }
@@ -10,28 +23,30 @@ pub Decision<Value: Owned + Equal + Shown, Condition: Owned + Shown> is Shown {
   }
 }
 
-fn Verdict.lines<Value: Owned + Equal + Shown, Condition: Owned + Shown>(self) -> List<Text> {
+fn Verdict.lines<Value: Owned + Equal + Printable, Condition: Owned + Printable>(
+  self,
+) -> List<Text> {
   why = match @reason {
     :rule(rule) => "by rule \"{rule}\""
     :unmet_prerequisite(flag) => "by default, as prerequisite {flag} isn't met"
     :no_rule_matched => "by default, as no rule matched"
   }
 
-  var lines: List<Text> = ["{@flag} is {legible("{@value}")} {why}"]
+  var lines: List<Text> = ["{@flag} is {legible(@value.printed())} {why}"]
   for check in @prerequisites { lines.push("  prerequisite {check.flag}: {check.words()}") }
   for attempt in @attempts { lines.push("  rule \"{attempt.rule}\": {attempt.words()}") }
   lines
 }
 
-fn PrerequisiteCheck.words<Value: Owned + Equal + Shown>(self) -> Text {
-  if @is_met() { return "met, as it's {legible("{@actual}")}" }
-  "not met, as it's {legible("{@actual}")} and not {legible("{@wanted}")}"
+fn PrerequisiteCheck.words<Value: Owned + Equal + Printable>(self) -> Text {
+  if @is_met() { return "met, as it's {legible(@actual.printed())}" }
+  "not met, as it's {legible(@actual.printed())} and not {legible(@wanted.printed())}"
 }
 
-fn Attempt.words<Condition: Owned + Shown>(self) -> Text {
+fn Attempt.words<Condition: Owned + Printable>(self) -> Text {
   var words = match @outcome {
     :matched => "matched"
-    :failed_condition(condition) => "condition {legible("{condition}")} doesn't hold"
+    :failed_condition(condition) => "condition {legible(condition.value.printed())} doesn't hold"
     :no_key => "the subject has no key"
     :outside_experiment(name) => "outside experiment {name}"
     :outside_rollout => "outside the rollout"
