@@ -6,7 +6,7 @@
 
 pub module
 
-part config_spec
+part config_spec, proofs/deciding
 
 import json { Json }
 import ./buckets
@@ -16,7 +16,9 @@ import ./flag as flags { SharedConditions }
 import ./layer as layers
 import ./split as splits
 import ./saved_config { SavedConfig, from_saved, has_same_targeting, to_saved }
-import ./prerequisites { in_dependency_order, is_in_dependency_order, next_around, upstream_of }
+import ./prerequisites {
+  in_dependency_order, is_in_dependency_order, is_upstream_of, next_around, upstream_of,
+}
 
 pub type Total = errors.Total
 
@@ -138,18 +140,7 @@ fn share_conditions<Value: Owned, Condition: Owned + Copy>(
 ) -> Map<Text, SharedConditions<Condition>> {
   claim are_conditions_of(result, flags)
 
-  var conditions = Map<Text, SharedConditions<Condition>>()
-  for at in 0..flags.size {
-    invariant conditions.size == at
-    invariant every done in 0..at {
-      conditions.key_at(done) == flags.key_at(done)
-        and flags.value_at(done).has_conditions(conditions.value_at(done))
-    }
-
-    conditions[flags.key_at(at)] = flags.value_at(at).share_conditions()
-  }
-
-  conditions
+  Map.of(flags.keys(), name => (name, flags[name].share_conditions()))
 }
 
 fn check_rules<Value: Owned, Condition: Owned>(
@@ -266,8 +257,29 @@ pub fn Config.decide<Value: Owned + Copy + Equal, Condition: Owned, Context>(
       hash,
     )
     prove not upstream.has(@flags.key_at(position))
+    prove @calls_for(
+      @flags.key_at(position),
+      next,
+      upstream,
+      key,
+      condition => holds(condition, context),
+      hash,
+    )
+    spec before = upstream
+    spec added = next
     upstream[@flags.key_at(position)] = next
+    proof @upstream_stays_right(
+      @flags.key_at(position),
+      added,
+      before,
+      upstream,
+      key,
+      condition => holds(condition, context),
+      hash,
+    )
   }
+
+  proof @upstream_is_needed(flag, upstream, positions)
 
   verdict = found.decide(
     @conditions.value_at(asked),
