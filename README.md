@@ -218,7 +218,7 @@ The size of a value makes no difference unless the decision gives or compares it
 **Saving and loading**
 
 Saving turns a configuration into plain records, and then writes those as JSON. Only the step to and from the records is proved. So the rules above hold across a restart only as far as this list goes, and the rest of a restart is tested.
-- A saved layer is always accepted. It comes back with the same name, salt and experiments, the same owner for each bucket, and the same pins in the same order.
+- A saved layer is always accepted. It comes back with the same name, salt and experiments, the same owner for each bucket, and the same pins in the same order. Making its record and reading that back both end, without a panic. Only running out of memory is left out.
 - A saved split is always accepted. It comes back with the same salt and arms, and the same arm for each bucket.
 - If you edit a file and it still reads as records, a layer is refused exactly when it lists a bucket twice, pins a key twice, or pins one to an experiment that it doesn't have. A split is refused exactly when it leaves a bucket out, or lists a bucket or an arm twice.
 - If a configuration saves and loads, it keeps its layers and its flags. Each flag keeps the names of its prerequisites, and its rules in order. Each rule keeps its name, experiment and rollout, and its split's salt, arm names and buckets.
@@ -233,8 +233,9 @@ It's the compiler, and not a proof, that makes the same configuration and contex
 ## What's only tested
 - The rest of a restart: that the JSON text reads back as it was written, that a saved configuration always loads, and that flags and exposures keep their order. One test restarts after every change, and compares with a configuration that was never saved.
 - That your values and conditions come back the same, including each flag's default and the value that a prerequisite asks for. `to_json` checks on every call that each of them can be read back.
-- That calls other than `decide` end, and that those not named above don't panic. `build` does panic on more than 2^30 flags or prerequisites.
+- That calls end and don't panic, where the rules above don't say so. `build` does panic on more than 2^30 flags or prerequisites.
 - Which error `Split.new`, or a call that changes a configuration or a layer, gives when it refuses.
-- How close percentages come, and the wording of explanations and errors.
+- How close percentages come, and the wording of explanations and errors, including what's quoted and how an optional prints.
+- That large conditions and values don't slow a decision that has no use for them. tests/costs.tests counts the bytes that deciding allocates, and test/large_data.stet times it.
 
 Building, deciding, exposures, pins and changes to a split are also compared with plain models. test/large.stet runs a chain and a circle of 100,000 prerequisites, a layer of 10,000 experiments, a million decisions, 10,000 splits, a split of 100,000 arms and 100,000 pins, in about three seconds.

@@ -296,16 +296,14 @@ pub fn nobody_is_in_two_experiments(
 }
 
 // A layer's saved form is always accepted, and gives back the same layer, with every bucket and
-// pin. Neither call panics, but either could run out of memory.
+// pin. Both calls end without a panic, unless memory runs out.
 pub proof fn saved_layer_comes_back(layer: Layer) {
-  claim if layer.stand_in() returns saved and Layer.from_stand_in(saved) returns answer {
-    answer is some(loaded)
-      and loaded.name == layer.name
-      and loaded.salt == layer.salt
-      and loaded.experiments.keys() == layer.experiments.keys()
-      and loaded.kept_pins(layer)
-      and every bucket in 0..bucket_count { loaded.owner(bucket) == layer.owner(bucket) }
-  }
+  claim Layer.from_stand_in(layer.stand_in()) is some(loaded)
+    and loaded.name == layer.name
+    and loaded.salt == layer.salt
+    and loaded.experiments.keys() == layer.experiments.keys()
+    and loaded.kept_pins(layer)
+    and every bucket in 0..bucket_count { loaded.owner(bucket) == layer.owner(bucket) }
 
   maps_go_by_entries()
 }

@@ -19,6 +19,7 @@ pub Layer is StandIn {
 
   fn stand_in(self) -> SavedLayer {
     claim never panics
+    claim terminates
     claim @is_saved_as(result) and lists_no_bucket_twice(result.experiments)
     claim has_sound_pins(result)
 
@@ -54,6 +55,7 @@ pub Layer is StandIn {
 
   fn from_stand_in(take saved: SavedLayer) -> Layer? {
     claim never panics
+    claim terminates
     claim (result is not none)
       == (lists_no_bucket_twice((old saved).experiments) and has_sound_pins(old saved))
     claim if result is some(loaded) { loaded.is_saved_as(old saved) }
