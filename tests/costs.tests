@@ -1,5 +1,6 @@
 // Large data mustn't slow a decision that has no use for it. A copy is what would, so these tests
-// count the bytes that deciding allocates, which is exact on any machine. test/large.stet times it.
+// count the bytes that deciding allocates, which is exact on any machine. test/large_data.stet
+// times it.
 import featureflags { Arm, Config, Decision, Flag, Prerequisite, Rollout, Rule, Split }
 import sim
 import ./shop { hash }
