@@ -50,10 +50,13 @@ fn full_layer() {
   })
 
   built = Fleet.build([Flag { name: "radio", default: false, rules }], [layer])
-  fleet = Fleet.from_json(built.to_json())
+  var fleet = Fleet.from_json(built.to_json())
   for device in 0..100 {
     if not is_on(fleet, "radio", device) { panic("a full layer left a device out") }
   }
+
+  for n in 0..10_000 { fleet.shrink("radio", "{n}", 0) }
+  if fleet.layers["radio"].free() != 100 { panic("an experiment at 0% kept a bucket") }
 }
 
 fn million_devices() {
