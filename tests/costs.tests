@@ -3,7 +3,7 @@
 // times it.
 import featureflags { Arm, Config, Decision, Flag, Prerequisite, Rollout, Rule, Split }
 import sim
-import ./shop { hash }
+import ./fixtures/shop { hash }
 
 type Value = on | off | prices(Map<Text, Int>) | shared_prices(Frozen<Map<Text, Int>>)
 type Condition = one_of(Set<Text>)

@@ -1,5 +1,7 @@
 import featureflags { Attempt, Experiment, Layer, LayerBucket, Rollout, Rule }
-import ./shop { ShopConfig, ShopFlag, Shopper, decide, decide_with_hash, holds, ids_given, key_of }
+import ./fixtures/shop {
+  ShopConfig, ShopFlag, Shopper, decide, decide_with_hash, holds, ids_given, key_of,
+}
 
 // A flag that's :express for those in the experiment of the same name.
 fn trial(name: Str) -> ShopFlag {

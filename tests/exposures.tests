@@ -1,7 +1,7 @@
 import featureflags { Experiment, Exposure, Layer, Prerequisite, Rollout, Rule }
 import json
-import ./designs { checkout, decide_at }
-import ./shop { ShopConfig, ShopFlag, Shopper, decide }
+import ./fixtures/designs { checkout, decide_at }
+import ./fixtures/shop { ShopConfig, ShopFlag, Shopper, decide }
 
 const fast_lane = Experiment { layer: "pages", name: "fast-lane" }
 const urgent = Experiment { layer: "copy", name: "urgent" }

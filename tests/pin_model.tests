@@ -1,6 +1,6 @@
 // Compares a layer's pins with a plain list, through generated changes and restarts.
 import featureflags { Experiment, Layer, Percent, Rule }
-import ./shop { ShopConfig, ShopDecision, ShopFlag, ShopRule, Shopper, decide }
+import ./fixtures/shop { ShopConfig, ShopDecision, ShopFlag, ShopRule, Shopper, decide }
 
 type Trial = left | right
 type Id = Int where 0 <= it <= 3

@@ -1,7 +1,9 @@
 import featureflags { Attempt, Experiment, Exposure, Layer, Prerequisite, Rollout, Rule }
-import ./designs { checkout }
-import ./fast_lane { fast_lane, pages, pages_with_search, shop_with }
-import ./shop { ShopConfig, ShopDecision, ShopFlag, Shopper, decide, hash, holds, ids_given }
+import ./fixtures/designs { checkout }
+import ./fixtures/fast_lane { fast_lane, pages, pages_with_search, shop_with }
+import ./fixtures/shop {
+  ShopConfig, ShopDecision, ShopFlag, Shopper, decide, hash, holds, ids_given,
+}
 
 const search = Experiment { layer: "pages", name: "search" }
 

@@ -1,4 +1,4 @@
-import ./fast_lane { pages, pages_with_search, shop_with }
+import ./fixtures/fast_lane { pages, pages_with_search, shop_with }
 
 test "keys are listed in the order that they were pinned, and pinning one again changes nothing" {
   var config = shop_with([pages()])

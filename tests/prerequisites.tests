@@ -1,5 +1,5 @@
 import featureflags { Prerequisite, Rule }
-import ./shop { Condition, ShopConfig, ShopFlag, Shopper, decide }
+import ./fixtures/shop { Condition, ShopConfig, ShopFlag, Shopper, decide }
 
 // A flag that's :express if the subject meets `when`, and all that it needs are :express too.
 fn needing(name: Str, needs: [Text], take when: List<Condition> = []) -> ShopFlag {

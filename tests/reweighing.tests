@@ -1,6 +1,6 @@
 import featureflags { Percent, Rule }
-import ./designs { arm_in, checkout, decide_at, layout }
-import ./shop { ShopConfig }
+import ./fixtures/designs { arm_in, checkout, decide_at, layout }
+import ./fixtures/shop { ShopConfig }
 
 fn arms_of(config: ShopConfig) -> Text {
   layout(config.flags["checkout"].rules[0].split else panic("the rule has a split"))

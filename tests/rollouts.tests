@@ -1,5 +1,5 @@
 import featureflags { Percent, Rollout, RolloutBucket, Rule }
-import ./shop {
+import ./fixtures/shop {
   ShopConfig, ShopFlag, ShopRule, Shopper, decide, decide_with_hash, holds, ids_given, key_of,
 }
 

@@ -1,5 +1,5 @@
 import featureflags { Attempt, Rule, UnknownFlag }
-import ./shop { ShopConfig, ShopFlag, Shopper, decide }
+import ./fixtures/shop { ShopConfig, ShopFlag, Shopper, decide }
 
 fn checkout() -> ShopFlag {
   ShopFlag {

@@ -1,6 +1,6 @@
 import json
-import ./fast_lane { pages }
-import ./shop { ShopConfig }
+import ./fixtures/fast_lane { pages }
+import ./fixtures/shop { ShopConfig }
 
 // This is how the layer was saved before there were pins.
 const old_layer =

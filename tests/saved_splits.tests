@@ -1,7 +1,7 @@
 import featureflags { Arm, Config, Flag, Rule, Split }
 import json { Json }
-import ./designs { checkout, designs, layout }
-import ./shop { Design, ShopConfig }
+import ./fixtures/designs { checkout, designs, layout }
+import ./fixtures/shop { Design, ShopConfig }
 
 data Holder is Json { split: Split<Design> }
 

@@ -1,6 +1,6 @@
 import featureflags { Config, Experiment, Flag, Layer, Percent, Prerequisite, Rollout, Rule }
 import json { Json }
-import ./shop { ShopConfig, ShopFlag }
+import ./fixtures/shop { ShopConfig, ShopFlag }
 
 const saved = without_spaces(`
   {

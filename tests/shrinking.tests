@@ -1,6 +1,6 @@
 import featureflags { Layer, LayerError }
-import ./fast_lane { pages, shop_with }
-import ./shop { ShopConfig, Shopper, decide }
+import ./fixtures/fast_lane { pages, shop_with }
+import ./fixtures/shop { ShopConfig, Shopper, decide }
 
 // Which of the keys 0 to 99999 get their value by the rule that has the experiment.
 fn keys_in_trial(config: ShopConfig) -> Set<Int> {

@@ -1,7 +1,7 @@
 // Compares a live split with a plain reading of its rules, through generated changes.
 import featureflags { Percent }
-import ./designs { checkout }
-import ./shop { ShopConfig }
+import ./fixtures/designs { checkout }
+import ./fixtures/shop { ShopConfig }
 
 type Name = a | b | c | d | e
 

@@ -1,6 +1,6 @@
 import featureflags { Attempt, Prerequisite, Rollout, Rule, SplitBucket }
-import ./designs { arm_in, checkout, decide_at }
-import ./shop { Design, ShopConfig, ShopFlag, Shopper, decide, holds, key_of }
+import ./fixtures/designs { arm_in, checkout, decide_at }
+import ./fixtures/shop { Design, ShopConfig, ShopFlag, Shopper, decide, holds, key_of }
 
 test "a subject gets the value of the arm that holds its split bucket" {
   (key, arm, value) = each(

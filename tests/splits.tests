@@ -1,6 +1,6 @@
 import featureflags { Arm, Percent, Split }
-import ./designs { designs, layout }
-import ./shop { Design }
+import ./fixtures/designs { designs, layout }
+import ./fixtures/shop { Design }
 
 fn split_of(shares: [(Text, Percent)]) -> Split<Design> {
   Split<Design>.new("s", shares.map(((name, share)) => Arm<Design> {

@@ -1,7 +1,7 @@
 import featureflags {
   ConfigError, Experiment, Layer, LayerError, Prerequisite, Rollout, Rule, SplitError,
 }
-import ./shop { ShopConfig, ShopFlag, Shopper, decide, decide_with_hash }
+import ./fixtures/shop { ShopConfig, ShopFlag, Shopper, decide, decide_with_hash }
 
 fn shop_config() -> ShopConfig {
   var layer = Layer.new("pages", "pepper")
