@@ -1,13 +1,10 @@
 import featureflags { Attempt, Experiment, Layer, LayerBucket, Rollout, Rule }
 import ./fixtures/shop {
-  ShopConfig, ShopFlag, Shopper, decide, decide_with_hash, holds, ids_given, key_of,
+  ShopConfig, Shopper, decide, decide_with_hash, holds, ids_given, key_of, trial,
 }
 
-// A flag that's :express for those in the experiment of the same name.
-fn trial(name: Str) -> ShopFlag {
-  experiment = Experiment { layer: "pages", name }
-  ShopFlag { name, default: :classic, rules: [Rule { name: "trial", experiment, value: :express }] }
-}
+const cart_experiment = Experiment { layer: "pages", name: "cart" }
+const search_experiment = Experiment { layer: "pages", name: "search" }
 
 fn pages() -> Layer {
   var layer = Layer.new("pages", "pepper")
@@ -17,7 +14,7 @@ fn pages() -> Layer {
 }
 
 fn two_trials() -> ShopConfig {
-  ShopConfig.build([trial("cart"), trial("search")], [pages()])
+  ShopConfig.build([trial("cart", cart_experiment), trial("search", search_experiment)], [pages()])
 }
 
 test "a decision names the layer's bucket, and who held it" {
@@ -48,7 +45,7 @@ test "a subject with no key is in no experiment" {
 }
 
 test "a rule reports a condition before a missing key, and its experiment before its rollout" {
-  var flag = trial("cart")
+  var flag = trial("cart", cart_experiment)
   flag.rules[0].when = [:country("NZ"), :staff]
   flag.rules[0].rollout = Rollout { percent: 0, salt: "arms" }
   config = ShopConfig.build([flag], [pages()])
@@ -77,7 +74,7 @@ test "experiments that grow keep their subjects, and never share one" {
 }
 
 test "a rollout splits an experiment into arms, even with the layer's salt, and growth moves nobody" {
-  var flag = trial("cart")
+  var flag = trial("cart", cart_experiment)
   half = Rollout { percent: 50, salt: "pepper" }
   flag.rules.insert(0, Rule { ..flag.rules[0], name: "half", rollout: half, value: :one_page })
 
@@ -96,9 +93,9 @@ test "growth changes one experiment, and not its namesake in another layer" {
   emails.add("cart", 20)
   grown.grow("cart", 45)
 
-  var config = ShopConfig.build([trial("cart")], [emails, pages()])
+  var config = ShopConfig.build([trial("cart", cart_experiment)], [emails, pages()])
   config.grow("pages", "cart", 45)
-  expect config == ShopConfig.build([trial("cart")], [emails, grown])
+  expect config == ShopConfig.build([trial("cart", cart_experiment)], [emails, grown])
 }
 
 test "growth that's refused changes nothing" {
@@ -109,11 +106,10 @@ test "growth that's refused changes nothing" {
 }
 
 test "a missing experiment, a missing layer and a repeated layer are rejected" {
-  expect ShopConfig.build([trial("menu")], [pages()]) fails :missing_experiment(
-    "menu",
-    "pages",
-    "menu",
-  )
-  expect ShopConfig.build([trial("cart")]) fails :missing_experiment("cart", "pages", "cart")
+  menu = trial("menu", Experiment { layer: "pages", name: "menu" })
+  expect ShopConfig.build([menu], [pages()]) fails :missing_experiment("menu", "pages", "menu")
+
+  cart = trial("cart", cart_experiment)
+  expect ShopConfig.build([cart]) fails :missing_experiment("cart", "pages", "cart")
   expect ShopConfig.build([], [pages(), pages()]) fails :duplicate_layer("pages")
 }

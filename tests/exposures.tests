@@ -1,9 +1,9 @@
 import featureflags { Experiment, Exposure, Layer, Prerequisite, Rollout, Rule }
 import json
 import ./fixtures/designs { checkout, decide_at }
+import ./fixtures/fast_lane { fast_lane, pages }
 import ./fixtures/shop { ShopConfig, ShopFlag, Shopper, decide }
 
-const fast_lane = Experiment { layer: "pages", name: "fast-lane" }
 const urgent = Experiment { layer: "copy", name: "urgent" }
 
 fn in_fast_lane(arm: Str) -> Exposure {
@@ -13,12 +13,11 @@ fn in_fast_lane(arm: Str) -> Exposure {
 const saw_banner = Exposure { flag: "banner", rule: "bold", experiment: urgent }
 
 fn banner_shop(rollout: Rollout? = none) -> ShopConfig {
-  var pages = Layer.new("pages", "pages-1"), wording = Layer.new("copy", "copy-1")
-  pages.add("fast-lane", 60)
+  var wording = Layer.new("copy", "copy-1")
   wording.add("urgent", 100)
 
-  var trial = checkout(rollout)
-  trial.rules[0].experiment = fast_lane
+  var designs = checkout(rollout)
+  designs.rules[0].experiment = fast_lane
   banner = ShopFlag {
     name: "banner",
     default: :classic,
@@ -26,7 +25,7 @@ fn banner_shop(rollout: Rollout? = none) -> ShopConfig {
     rules: [Rule { name: "bold", experiment: urgent, value: :express }],
   }
 
-  ShopConfig.build([banner, trial], [pages, wording])
+  ShopConfig.build([banner, designs], [pages(60), wording])
 }
 
 test "a split outside any experiment gives an exposure, unless the subject has no key" {

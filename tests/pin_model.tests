@@ -1,6 +1,6 @@
 // Compares a layer's pins with a plain list, through generated changes and restarts.
-import featureflags { Experiment, Layer, Percent, Rule }
-import ./fixtures/shop { ShopConfig, ShopDecision, ShopFlag, ShopRule, Shopper, decide }
+import featureflags { Experiment, Layer, Percent }
+import ./fixtures/shop { ShopConfig, ShopDecision, Shopper, decide }
 
 type Trial = left | right
 type Id = Int where 0 <= it <= 3
@@ -21,12 +21,8 @@ fn two_trials() -> ShopConfig {
   var layer = Layer.new("pages", "pepper")
   layer.add("left", 0)
   layer.add("right", 50)
-  flags = Trial.all.map(trial => {
-    experiment = Experiment { layer: "pages", name: trial.name }
-    rules: List<ShopRule> = [Rule { name: "trial", experiment, value: :express }]
-    ShopFlag { name: trial.name, default: :classic, rules }
-  })
-
+  flags =
+    Trial.all.map(each => shop.trial(each.name, Experiment { layer: "pages", name: each.name }))
   ShopConfig.build(flags, [layer])
 }
 

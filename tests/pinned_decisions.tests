@@ -1,9 +1,7 @@
-import featureflags { Attempt, Experiment, Exposure, Layer, Prerequisite, Rollout, Rule }
+import featureflags { Attempt, Experiment, Exposure, Layer, Prerequisite, Rollout }
 import ./fixtures/designs { checkout }
-import ./fixtures/fast_lane { fast_lane, pages, pages_with_search, shop_with }
-import ./fixtures/shop {
-  ShopConfig, ShopDecision, ShopFlag, Shopper, decide, hash, holds, ids_given,
-}
+import ./fixtures/fast_lane { fast_lane, ids_in_trial, pages, pages_with_search, shop_with }
+import ./fixtures/shop { ShopConfig, ShopDecision, Shopper, decide, hash, holds, trial }
 
 const search = Experiment { layer: "pages", name: "search" }
 
@@ -20,14 +18,6 @@ fn with_7_pinned(take config: ShopConfig) -> ShopConfig {
 
 fn for_7(config: ShopConfig, flag: Str = "checkout") -> ShopDecision {
   decide(config, flag, Shopper { id: 7 })
-}
-
-// Nobody here is staff, so only the rule "trial" gives :express.
-fn ids_in_trial(config: ShopConfig) -> Set<Int> { ids_given(config, "checkout", :express, 100_000) }
-
-// A flag that's :express for those in the experiment.
-fn trial(name: Str, experiment: Experiment) -> ShopFlag {
-  ShopFlag { name, default: :classic, rules: [Rule { name: "trial", experiment, value: :express }] }
 }
 
 test "a pinned key is in the experiment, with the usual exposure, until it's unpinned" {

@@ -1,5 +1,6 @@
 import json
 import ./fixtures/fast_lane { pages }
+import ./fixtures/files { without_spaces }
 import ./fixtures/shop { ShopConfig }
 
 // This is how the layer was saved before there were pins.
@@ -10,8 +11,6 @@ const pins = `"pins":[{"key":"9","experiment":"fast-lane"},{"key":"8","experimen
   + `{"key":"7","experiment":"fast-lane"}]`
 
 fn file_with(layer: Str) -> Text { "\{\"flags\":[],\"layers\":[\{{layer}}]}" }
-
-fn without_spaces(text: Str) -> Text { text.words().list().join("") }
 
 fn unpinned() -> ShopConfig {
   var layer = pages()

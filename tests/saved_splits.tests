@@ -1,6 +1,7 @@
 import featureflags { Arm, Config, Flag, Rule, Split }
 import json { Json }
 import ./fixtures/designs { checkout, designs, layout }
+import ./fixtures/files { without_spaces }
 import ./fixtures/shop { Design, ShopConfig }
 
 data Holder is Json { split: Split<Design> }
@@ -17,8 +18,6 @@ const saved = without_spaces(`
     ]
   }
   `)
-
-fn without_spaces(text: Str) -> Text { text.words().list().join("") }
 
 test "a split is saved with the buckets that each arm holds" {
   expect json.encode(Holder { split: designs() }) == "\{\"split\":{saved}}"

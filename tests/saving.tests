@@ -1,5 +1,6 @@
 import featureflags { Config, Experiment, Flag, Layer, Percent, Prerequisite, Rollout, Rule }
 import json { Json }
+import ./fixtures/files { without_spaces }
 import ./fixtures/shop { ShopConfig, ShopFlag }
 
 const saved = without_spaces(`
@@ -34,8 +35,6 @@ const saved = without_spaces(`
     ]
   }
   `)
-
-fn without_spaces(text: Str) -> Text { text.words().list().join("") }
 
 fn grown_config() -> ShopConfig {
   var layer = Layer.new("pages", "pepper")

@@ -1,16 +1,6 @@
 import featureflags { Layer, LayerError }
-import ./fixtures/fast_lane { pages, shop_with }
+import ./fixtures/fast_lane { ids_in_trial, pages, shop_with }
 import ./fixtures/shop { ShopConfig, Shopper, decide }
-
-// Which of the keys 0 to 99999 get their value by the rule that has the experiment.
-fn keys_in_trial(config: ShopConfig) -> Set<Int> {
-  var ids = Set<Int>()
-  for id in 0..100_000 {
-    if decide(config, "checkout", Shopper { id }).verdict.reason == :rule("trial") { ids.add(id) }
-  }
-
-  ids
-}
 
 // An older experiment has ended, so there are free buckets below those of "fast-lane".
 fn pages_after_old() -> Layer {
@@ -30,14 +20,14 @@ fn span(first: Int, last: Int) -> List<Int> { List.filled_by(last - first + 1, n
 test "rolling back takes in nobody new, though lower buckets are free" {
   set_time_limit(120s)
   var config = shop_with([pages_after_old()])
-  before = keys_in_trial(config)
+  before = ids_in_trial(config)
   config.shrink("pages", "fast-lane", 10)
   if each(false, true) { config = ShopConfig.from_json(config.to_json()) }
 
   expect buckets_of(config.layers["pages"], "fast-lane") == span(2000, 2999)
   expect config.layers["pages"].free() == 90
 
-  after = keys_in_trial(config)
+  after = ids_in_trial(config)
   expect before.size == 29_832 and after.difference(before).size == 0
   expect after.size == 9836 and after.has(9) and not after.has(2) and before.has(13)
   expect "{decide(config, "checkout", Shopper { id: 13 })}".lines()
@@ -58,7 +48,7 @@ test "an experiment that shrinks to 0% keeps its pins" {
   var config = shop_with([pages(30)])
   config.pin("pages", "fast-lane", "7")
   config.shrink("pages", "fast-lane", 0)
-  expect keys_in_trial(config).keys() == [7]
+  expect ids_in_trial(config).keys() == [7]
   expect config.layers["pages"].free() == 100 and config.pinned_keys("pages", "fast-lane") == ["7"]
 }
 
