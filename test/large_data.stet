@@ -1,37 +1,10 @@
 // Times a million decisions beside large data that they have no use for, and then beside small.
-import featureflags { Config, Flag, Prerequisite, Rule }
-import xxh
-
-type Value = on | off | prices(Map<Text, Int>)
-type Condition = one_of(Set<Text>)
-type Fleet = Config<Value, Condition>
-
-fn holds(condition: Condition, id: Int) -> Bool {
-  :one_of(ids) = condition
-  ids.has("{id}")
-}
-
-// A flag "f", and a flag "needs" that's :on wherever "f" is.
-fn fleet_of(default: Value, when: [Condition]) -> Fleet {
-  Fleet.build([
-    Flag { name: "f", default, rules: [Rule { name: "some", when, value: :on }] },
-    Flag {
-      name: "needs",
-      default: :off,
-      prerequisites: [Prerequisite { flag: "f", value: :on }],
-      rules: [Rule { name: "all", value: :on }],
-    },
-  ])
-}
-
-fn allowlist(size: Size) -> Condition {
-  :one_of(Set.of(List.filled_by(size, n => "{10_000_000 + n}")))
-}
+import /tests/fixtures/fleet { Fleet, Value, allowlist, decide_for_device, fleet_of, prices }
 
 fn time_million(fleet: Fleet, flag: Str, expected: Value) -> Duration {
   start = Clock.monotonic()
   for id in 0..1_000_000 {
-    decision = fleet.decide(flag, id, holds, each => "{each}", bytes => xxh.xxh64(bytes))
+    decision = decide_for_device(fleet, flag, id)
     if decision.value() != expected { panic("a device got the wrong value") }
   }
 
@@ -50,7 +23,5 @@ fn compare(what: Str, large: Fleet, small: Fleet, expected: Value) {
 
 fn main() {
   compare("10,000 ids", fleet_of(:off, [allowlist(10_000)]), fleet_of(:off, [allowlist(10)]), :off)
-
-  prices = Map.of(List.filled_by(10_000, n => n), n => ("sku{n}", n))
-  compare("10,000 prices", fleet_of(:prices(prices), []), fleet_of(:off, []), :on)
+  compare("10,000 prices", fleet_of(prices(10_000), []), fleet_of(:off, []), :on)
 }

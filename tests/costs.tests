@@ -1,57 +1,24 @@
 // Large data mustn't slow a decision that has no use for it. A copy is what would, so these tests
 // count the bytes that deciding allocates, which is exact on any machine. test/large_data.stet
 // times it.
-import featureflags { Arm, Config, Decision, Flag, Prerequisite, Rollout, Rule, Split }
+import featureflags { Arm, Decision, Flag, Prerequisite, Rollout, Rule, Split }
 import sim
-import ./fixtures/shop { hash }
-
-type Value = on | off | prices(Map<Text, Int>) | shared_prices(Frozen<Map<Text, Int>>)
-type Condition = one_of(Set<Text>)
-type Fleet = Config<Value, Condition>
-
-fn holds(condition: Condition, id: Int) -> Bool {
-  :one_of(ids) = condition
-  ids.has("{id}")
-}
-
-fn decide(fleet: Fleet, flag: Str, id: Int) -> Decision<Value, Condition> {
-  fleet.decide(flag, id, holds, each => "{each}", hash)
-}
+import ./fixtures/fleet { Condition, Fleet, Value, allowlist, decide_for_device, fleet_of, prices }
 
 fn cost(fleet: Fleet, flag: Str, id: Int) -> Int {
-  sim.bytes_allocated(() => { _ = decide(fleet, flag, id) })
-}
-
-// A flag "f", and a flag "needs" that's :on wherever "f" is.
-fn fleet_of(default: Value, when: [Condition]) -> Fleet {
-  Fleet.build([
-    Flag { name: "f", default, rules: [Rule { name: "some", when, value: :on }] },
-    Flag {
-      name: "needs",
-      default: :off,
-      prerequisites: [Prerequisite { flag: "f", value: :on }],
-      rules: [Rule { name: "all", value: :on }],
-    },
-  ])
-}
-
-fn allowlist(size: Size) -> Condition {
-  :one_of(Set.of(List.filled_by(size, n => "{10_000_000 + n}")))
-}
-
-fn prices(size: Size) -> Value {
-  :prices(Map.of(List.filled_by(size, n => n), n => ("sku{n}", n)))
+  sim.bytes_allocated(() => { _ = decide_for_device(fleet, flag, id) })
 }
 
 test "a long allowlist costs no more than a short one, for a subject that isn't on it" {
   flag = each("f", "needs")
   long = fleet_of(:off, [allowlist(10_000)])
-  expect decide(long, flag, 0).value() == :off and decide(long, flag, 10_000_000).value() == :on
+  expect decide_for_device(long, flag, 0).value() == :off
+    and decide_for_device(long, flag, 10_000_000).value() == :on
   expect cost(long, flag, 0) == cost(fleet_of(:off, [allowlist(10)]), flag, 0)
 }
 
 test "a decision still has the condition that failed, after its configuration is gone" {
-  decision = decide(fleet_of(:off, [allowlist(2), allowlist(1)]), "f", 10_000_001)
+  decision = decide_for_device(fleet_of(:off, [allowlist(2), allowlist(1)]), "f", 10_000_001)
   :failed_condition(condition) = decision.verdict.attempts[0].outcome else panic("one failed")
   expect condition.value == allowlist(1)
   expect "{decision}".ends_with(`condition one_of(Set { "10000000" }) doesn't hold`)
@@ -60,7 +27,7 @@ test "a decision still has the condition that failed, after its configuration is
 test "a large default costs nothing when a rule gives another value" {
   flag = each("f", "needs")
   large = fleet_of(prices(10_000), [])
-  expect decide(large, flag, 0).value() == :on
+  expect decide_for_device(large, flag, 0).value() == :on
   expect cost(large, flag, 0) == cost(fleet_of(:off, []), flag, 0)
 }
 
@@ -68,7 +35,7 @@ test "a value that's given costs nothing for what it keeps in a Frozen" {
   flag = each("f", "needs")
   :prices(table) = prices(10_000) else panic("that's a table")
   large = fleet_of(:shared_prices(Frozen.of(table)), [allowlist(10)])
-  expect decide(large, "f", 0).value() is :shared_prices(_)
+  expect decide_for_device(large, "f", 0).value() is :shared_prices(_)
   expect cost(large, flag, 0) == cost(fleet_of(:off, [allowlist(10)]), flag, 0)
 }
 
@@ -131,7 +98,7 @@ test "no size matters but that of a value which a decision gives or compares" (
   for flag in ["0", "1", "2"] {
     // The last two are on both sizes of allowlist.
     for id in [0, 1, 10_000_000, 10_000_003] {
-      if not gives_or_compares_a_table(decide(small, flag, id)) {
+      if not gives_or_compares_a_table(decide_for_device(small, flag, id)) {
         expect cost(large, flag, id) == cost(small, flag, id)
       }
     }
