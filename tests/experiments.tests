@@ -6,7 +6,7 @@ import ./fixtures/shop {
 const cart_experiment = Experiment { layer: "pages", name: "cart" }
 const search_experiment = Experiment { layer: "pages", name: "search" }
 
-fn pages() -> Layer {
+fn cart_and_search() -> Layer {
   var layer = Layer.new("pages", "pepper")
   layer.add("cart", 20)
   layer.add("search", 30)
@@ -14,7 +14,10 @@ fn pages() -> Layer {
 }
 
 fn two_trials() -> ShopConfig {
-  ShopConfig.build([trial("cart", cart_experiment), trial("search", search_experiment)], [pages()])
+  ShopConfig.build(
+    [trial("cart", cart_experiment), trial("search", search_experiment)],
+    [cart_and_search()],
+  )
 }
 
 test "a decision names the layer's bucket, and who held it" {
@@ -48,7 +51,7 @@ test "a rule reports a condition before a missing key, and its experiment before
   var flag = trial("cart", cart_experiment)
   flag.rules[0].when = [:country("NZ"), :staff]
   flag.rules[0].rollout = Rollout { percent: 0, salt: "arms" }
-  config = ShopConfig.build([flag], [pages()])
+  config = ShopConfig.build([flag], [cart_and_search()])
 
   stranger = decide(config, "cart", Shopper { id: none, country: "FR" }).verdict
   expect stranger.attempts
@@ -78,7 +81,7 @@ test "a rollout splits an experiment into arms, even with the layer's salt, and 
   half = Rollout { percent: 50, salt: "pepper" }
   flag.rules.insert(0, Rule { ..flag.rules[0], name: "half", rollout: half, value: :one_page })
 
-  var config = ShopConfig.build([flag], [pages()])
+  var config = ShopConfig.build([flag], [cart_and_search()])
   one_page = ids_given(config, "cart", :one_page, 5000)
   express = ids_given(config, "cart", :express, 5000)
   expect 430 <= one_page.size <= 570 and 430 <= express.size <= 570
@@ -89,11 +92,11 @@ test "a rollout splits an experiment into arms, even with the layer's salt, and 
 }
 
 test "growth changes one experiment, and not its namesake in another layer" {
-  var emails = Layer.new("emails", "salt"), grown = pages()
+  var emails = Layer.new("emails", "salt"), grown = cart_and_search()
   emails.add("cart", 20)
   grown.grow("cart", 45)
 
-  var config = ShopConfig.build([trial("cart", cart_experiment)], [emails, pages()])
+  var config = ShopConfig.build([trial("cart", cart_experiment)], [emails, cart_and_search()])
   config.grow("pages", "cart", 45)
   expect config == ShopConfig.build([trial("cart", cart_experiment)], [emails, grown])
 }
@@ -107,9 +110,15 @@ test "growth that's refused changes nothing" {
 
 test "a missing experiment, a missing layer and a repeated layer are rejected" {
   menu = trial("menu", Experiment { layer: "pages", name: "menu" })
-  expect ShopConfig.build([menu], [pages()]) fails :missing_experiment("menu", "pages", "menu")
+  expect ShopConfig.build([menu], [cart_and_search()]) fails :missing_experiment(
+    "menu",
+    "pages",
+    "menu",
+  )
 
   cart = trial("cart", cart_experiment)
   expect ShopConfig.build([cart]) fails :missing_experiment("cart", "pages", "cart")
-  expect ShopConfig.build([], [pages(), pages()]) fails :duplicate_layer("pages")
+  expect ShopConfig.build([], [cart_and_search(), cart_and_search()]) fails :duplicate_layer(
+    "pages"
+  )
 }

@@ -57,7 +57,7 @@ type Name = a | b | c
 type Step = add(Name, Percent) | grow(Name, Percent) | shrink(Name, Percent) | remove(Name)
 
 // Takes the step in a model that only knows each experiment's share, and says if it was allowed.
-fn model_step(edit shares: Map<Name, Int>, step: Step) -> Bool {
+fn step_shares(edit shares: Map<Name, Int>, step: Step) -> Bool {
   var next = copy shares
   is_allowed = match step {
     :add(name, percent) => next.put(name, percent.units) is none
@@ -73,7 +73,7 @@ fn model_step(edit shares: Map<Name, Int>, step: Step) -> Bool {
   true
 }
 
-fn real_step(edit layer: Layer, step: Step) -> Bool {
+fn step_layer(edit layer: Layer, step: Step) -> Bool {
   {
     match step {
       :add(name, percent) => layer.add(name.name, percent)
@@ -94,8 +94,8 @@ test "shares follow a model, and a bucket leaves its experiment only when that s
   var layer = Layer.new("checkout", "pepper"), shares = Map<Name, Int>()
   for step in steps {
     before = copy layer
-    is_allowed = model_step(edit shares, step)
-    expect real_step(edit layer, step) == is_allowed
+    is_allowed = step_shares(edit shares, step)
+    expect step_layer(edit layer, step) == is_allowed
     expect is_allowed or layer == before
     expect layer.name == "checkout" and layer.salt == "pepper"
     expect Name.all.all(name => layer.share(name.name)?.units == shares.get(name))

@@ -33,7 +33,7 @@ data Person { key: u8?, pin: Trial?, is_tall: Bool, is_young: Bool }
 
 type Plans = Map<Name, FlagPlan>
 
-fn holds(condition: Trait, person: Person) -> Bool {
+fn has_trait(condition: Trait, person: Person) -> Bool {
   match condition {
     :tall => person.is_tall
     :young => person.is_young
@@ -84,7 +84,7 @@ fn to_rule(name: Str, plan: RulePlan) -> Rule<Int, Trait> {
   }
 }
 
-fn decide(
+fn decide_for(
   config: Config<Int, Trait>,
   name: Name,
   person: Person,
@@ -92,7 +92,7 @@ fn decide(
   config.decide(
     name.name,
     person,
-    holds,
+    has_trait,
     each => each.key.map(key => "{key}"),
     bytes => xxh.xxh64(bytes),
   )
@@ -101,7 +101,7 @@ fn decide(
 fn model_bucket(text: Str) -> Int { Int(xxh.xxh64(text) % 10_000) }
 
 fn model_matches(rule: RulePlan, person: Person) -> Bool {
-  if rule.when is some(condition) and not holds(condition, person) { return false }
+  if rule.when is some(condition) and not has_trait(condition, person) { return false }
   if rule.split is not none and person.key is none { return false }
   if rule.trial is some(trial) {
     bucket = model_bucket("layer:3:sea:{person.key else return false}")
@@ -179,7 +179,7 @@ test "every verdict agrees with the model" (drawn: [FlagPlan; 4], person: Person
   plans = without_circles(drawn)
   config = build_for(person, plans)
   for name in Name.all {
-    decision = decide(config, name, person)
+    decision = decide_for(config, name, person)
     expect (decision.value(), decision.verdict.reason) == model_decide(plans, name, person)
     for other in Name.all {
       expect decision.upstream.has(other.name) == model_needs(plans, name, other)
@@ -198,10 +198,10 @@ test "every decision's exposures agree with the model, and a restart doesn't reo
   config = build_for(person, plans)
   reloaded = Config<Int, Trait>.from_json(config.to_json())
   for name in Name.all {
-    decision = decide(config, name, person)
+    decision = decide_for(config, name, person)
     in_order = decision.upstream.keys().filter_map(flag => Name.from_name(flag)) + [name]
     expect decision.exposures() == in_order.filter_map(each => model_exposure(plans, each, person))
-    expect decide(reloaded, name, person).exposures() == decision.exposures()
+    expect decide_for(reloaded, name, person).exposures() == decision.exposures()
   }
 }
 
@@ -213,8 +213,8 @@ test "saving, or listing the flags backward, changes no decision" (
   backward = Config<Int, Trait>.build(config.flags.values().reversed(), config.layers.values())
   reloaded = Config<Int, Trait>.from_json(config.to_json())
   for name in Name.all {
-    expect decide(backward, name, person) == decide(config, name, person)
-    expect decide(reloaded, name, person) == decide(config, name, person)
+    expect decide_for(backward, name, person) == decide_for(config, name, person)
+    expect decide_for(reloaded, name, person) == decide_for(config, name, person)
   }
 }
 
@@ -225,11 +225,12 @@ test "a subject keeps its rule and its arm when that rule's rollout widens" (
 ) {
   config = build_for(person, without_circles(drawn))
   for name in Name.all {
-    :rule(rule) = decide(config, name, person).verdict.reason else continue
+    :rule(rule) = decide_for(config, name, person).verdict.reason else continue
     var wider = copy config
     wider.widen(name.name, rule, percent(size)) catch _ { expect wider == config }
-    expect decide(wider, name, person).verdict.reason == :rule(rule)
-    expect decide(wider, name, person).exposures() == decide(config, name, person).exposures()
+    expect decide_for(wider, name, person).verdict.reason == :rule(rule)
+    expect decide_for(wider, name, person).exposures()
+      == decide_for(config, name, person).exposures()
   }
 }
 
@@ -239,11 +240,11 @@ test "widening any rule can only move a subject to that rule" (
 ) {
   config = build_for(person, without_circles(drawn))
   for name in Name.all {
-    before = decide(config, name, person)
+    before = decide_for(config, name, person)
     for rule in config.flags[name.name].rules.filter(each => each.rollout is not none) {
       var wider = copy config
       wider.widen(name.name, rule.name, 100)
-      after = decide(wider, name, person)
+      after = decide_for(wider, name, person)
       expect after.upstream == before.upstream
       expect after.verdict.reason == :rule(rule.name)
         or (after.value(), after.verdict.reason) == (before.value(), before.verdict.reason)
@@ -262,7 +263,7 @@ type Change =
 type Changes = List<Change> where it.size <= 12
 
 // Says whether the change was accepted. An experiment grows by a number of buckets.
-fn apply(edit config: Config<Int, Trait>, change: Change) -> Bool {
+fn try_change(edit config: Config<Int, Trait>, change: Change) -> Bool {
   {
     match change {
       :widen(name, rule, total) => config.widen(name.name, "{rule}", total)
@@ -292,7 +293,7 @@ test "a restart after every change makes no difference" (drawn: [FlagPlan; 4], c
   var file = running.to_json()
   for change in changes {
     var restarted = Config<Int, Trait>.from_json(file)
-    expect apply(edit restarted, change) == apply(edit running, change)
+    expect try_change(edit restarted, change) == try_change(edit running, change)
     expect restarted == running
     file = restarted.to_json()
   }

@@ -17,7 +17,7 @@ type Steps = List<Step> where it.size <= 16
 type Pins = List<(Trial, Id)>
 
 // There's a flag for each experiment, which is :express for those who are in it.
-fn two_trials() -> ShopConfig {
+fn left_and_right() -> ShopConfig {
   var layer = Layer.new("pages", "pepper")
   layer.add("left", 0)
   layer.add("right", 50)
@@ -27,7 +27,7 @@ fn two_trials() -> ShopConfig {
 }
 
 // Takes the step in the model, and says if the pins allow it.
-fn model_step(edit pins: Pins, step: Step) -> Bool {
+fn step_pins(edit pins: Pins, step: Step) -> Bool {
   match step {
     :pin(trial, id) => {
       if not pins.any(pin => pin.1 == id) { pins.push((trial, id)) }
@@ -42,7 +42,7 @@ fn model_step(edit pins: Pins, step: Step) -> Bool {
   }
 }
 
-fn real_step(edit config: ShopConfig, step: Step) -> Bool {
+fn step_config(edit config: ShopConfig, step: Step) -> Bool {
   {
     match step {
       :pin(trial, id) => config.pin("pages", trial.name, "{id}")
@@ -79,11 +79,11 @@ fn decisions(config: ShopConfig, id: Int) -> List<ShopDecision> {
 test "pins follow a model, hold their keys in just one experiment, and touch nobody else" (
   steps: Steps,
 ) {
-  var config = two_trials(), pins = Pins()
+  var config = left_and_right(), pins = Pins()
   for step in steps {
     before = copy config
-    is_allowed = model_step(edit pins, step)
-    expect real_step(edit config, step) == is_allowed
+    is_allowed = step_pins(edit pins, step)
+    expect step_config(edit config, step) == is_allowed
     expect is_allowed or config == before
 
     for trial in Trial.all {

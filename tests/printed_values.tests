@@ -4,11 +4,11 @@ import featureflags { Arm, Config, Decision, Flag, Prerequisite, Rule, Split }
 type Texts = Config<Text, Text>
 
 // No condition holds, and the subject has bucket 0.
-fn decide<T: Owned + Copy + Equal>(config: Config<T, T>, flag: Str) -> Decision<T, T> {
+fn decide_for_anyone<T: Owned + Copy + Equal>(config: Config<T, T>, flag: Str) -> Decision<T, T> {
   config.decide(flag, 0, (_, _) => false, _ => "key", _ => 0)
 }
 
-fn explain(config: Texts, flag: Str) -> Text { "{decide(config, flag)}" }
+fn explain(config: Texts, flag: Str) -> Text { "{decide_for_anyone(config, flag)}" }
 
 fn footer_with(banner: Str) -> Texts {
   Texts.build([
@@ -45,7 +45,7 @@ table Character | plain: Str | quoted: Str {
 }
 
 // Deciding "top" reports `value` in every place that a value or a condition can be.
-fn everywhere<T: Owned + Copy>(value: T, other: T) -> Config<T, T> {
+fn printed_everywhere<T: Owned + Copy>(value: T, other: T) -> Config<T, T> {
   split = Split<T>.new("salt", [Arm { name: "a", value, share: 100 }])
   Config<T, T>.build([
     Flag {
@@ -74,7 +74,7 @@ test "any text can be read wherever it's printed, and adds no line" (characters:
   escaped = characters.map(character => character.quoted).join("")
   words = if needs_quotes { "\"{escaped}\"" } else { text }
 
-  expect explain(everywhere<Text>(text, "other"), "top") == """
+  expect explain(printed_everywhere<Text>(text, "other"), "top") == """
     top is {words} by default, as prerequisite split isn't met
       prerequisite ruled: met, as it's {words}
       prerequisite split: not met, as it's {words} and not other
@@ -110,8 +110,8 @@ test "any optional prints as what it holds or as none, wherever it is" (
   characters: List<Character>?,
 ) {
   text = characters.map(list => list.map(character => character.plain).join(""))
-  decision = decide(everywhere<Text?>(text, "other"), "top")
-  expect "{decision}" == explain(everywhere<Text>(text else "none", "other"), "top")
+  decision = decide_for_anyone(printed_everywhere<Text?>(text, "other"), "top")
+  expect "{decision}" == explain(printed_everywhere<Text>(text else "none", "other"), "top")
 }
 
 type Price = Int where it >= 0
@@ -121,7 +121,7 @@ Price is Shown {
 }
 
 test "a type's own words are kept, and are quoted if need be" {
-  expected = explain(everywhere<Text>("5\ncents", "6\ncents"), "top")
-  expect "{decide(everywhere<Price>(5, 6), "top")}" == expected
-  expect "{decide(everywhere<Price?>(5, 6), "top")}" == expected
+  expected = explain(printed_everywhere<Text>("5\ncents", "6\ncents"), "top")
+  expect "{decide_for_anyone(printed_everywhere<Price>(5, 6), "top")}" == expected
+  expect "{decide_for_anyone(printed_everywhere<Price?>(5, 6), "top")}" == expected
 }

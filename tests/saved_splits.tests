@@ -8,7 +8,7 @@ data Holder is Json { split: Split<Design> }
 
 fn load(split: Str) -> Split<Design> { json.decode_strict<Holder>("\{\"split\":{split}}").split }
 
-const saved = without_spaces(`
+const saved_split = without_spaces(`
   {
     "salt": "designs-1",
     "arms": [
@@ -20,8 +20,8 @@ const saved = without_spaces(`
   `)
 
 test "a split is saved with the buckets that each arm holds" {
-  expect json.encode(Holder { split: designs() }) == "\{\"split\":{saved}}"
-  expect load(saved) == designs()
+  expect json.encode(Holder { split: designs() }) == "\{\"split\":{saved_split}}"
+  expect load(saved_split) == designs()
 }
 
 test "an arm's buckets may be listed in any order and any pieces, and they give its share" {
@@ -49,8 +49,8 @@ test "a split that leaves a bucket out, or lists a bucket or an arm twice, is re
     (`"name":"c"`, `"name":"a"`),
   )
 
-  expect saved.contains(good)
-  expect load(saved.replace(good, bad)) fails json.Error {
+  expect saved_split.contains(good)
+  expect load(saved_split.replace(good, bad)) fails json.Error {
     reason: "must list each bucket exactly once, and no arm twice",
     ..,
   }
@@ -58,13 +58,13 @@ test "a split that leaves a bucket out, or lists a bucket or an arm twice, is re
 
 test "a split with no arms, a bucket that doesn't exist or an unknown field is refused" {
   expect load(`{"salt":"s","arms":[]}`) fails json.Error { .. }
-  expect load(saved.replace(`"last":9999`, `"last":10000`)) fails json.Error { .. }
-  expect load(saved.replace(`"name":"a"`, `"name":"a","share":70`)) fails json.Error { .. }
+  expect load(saved_split.replace(`"last":9999`, `"last":10000`)) fails json.Error { .. }
+  expect load(saved_split.replace(`"name":"a"`, `"name":"a","share":70`)) fails json.Error { .. }
 }
 
 const file = `{"flags":[{"name":"checkout","default":"classic","prerequisites":[],"rules":[`
   + `{"name":"designs","value":null,"when":[],"split":`
-  + saved
+  + saved_split
   + `}]}],"layers":[]}`
 
 test "a configuration is saved with its splits" {

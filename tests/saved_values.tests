@@ -4,7 +4,7 @@ import json { Json, RawJson, Tree }
 
 fn raw(text: Str) -> RawJson { RawJson.read_json(text) else panic("a test's JSON is valid") }
 
-fn value_of(config: Config<RawJson, Int>, flag: Str) -> Text {
+fn json_given(config: Config<RawJson, Int>, flag: Str) -> Text {
   copy config.decide(flag, 0, (_, _) => true, _ => none, _ => 0).value().text()
 }
 
@@ -20,8 +20,8 @@ test "a prerequisite on a JSON value is still met after a restart" {
     },
   ])
 
-  expect value_of(config, "api") == "true"
-  expect value_of(Config<RawJson, Int>.from_json(config.to_json()), "api") == "true"
+  expect json_given(config, "api") == "true"
+  expect json_given(Config<RawJson, Int>.from_json(config.to_json()), "api") == "true"
 }
 
 fn one_arm<T: Owned + Copy>(value: T) -> Split<T> {
@@ -29,7 +29,7 @@ fn one_arm<T: Owned + Copy>(value: T) -> Split<T> {
 }
 
 // A flag that has `value` in every place where one can go, and another that needs it.
-fn everywhere<T: Owned + Copy>(value: T) -> Config<T, T> {
+fn saved_everywhere<T: Owned + Copy>(value: T) -> Config<T, T> {
   Config<T, T>.build([
     Flag { name: "limits", default: value },
     Flag {
@@ -47,7 +47,7 @@ fn everywhere<T: Owned + Copy>(value: T) -> Config<T, T> {
 test "any JSON comes back the same from every place, however the file is laid out" (
   sample: json.Sample,
 ) {
-  config = everywhere(json.encode_raw(sample.tree()))
+  config = saved_everywhere(json.encode_raw(sample.tree()))
   file = config.to_json()
   for layout in [file, raw(file).json(), json.pretty(raw(file).json(), "\t")] {
     expect Config<RawJson, RawJson>.from_json(layout) == config
@@ -103,8 +103,8 @@ fn nested(take tree: Tree, depth: Int) -> Tree {
 }
 
 test "a value that's too deep to load, or that repeats a name, is refused as it's saved" {
-  expect everywhere(nested(:null, 101)).to_json() fails
-  expect everywhere(raw(`{"rate":1,"rate":2}`)).to_json() fails
+  expect saved_everywhere(nested(:null, 101)).to_json() fails
+  expect saved_everywhere(raw(`{"rate":1,"rate":2}`)).to_json() fails
 }
 
 test "an arm's value that couldn't be loaded is refused as it's saved" {

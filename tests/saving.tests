@@ -3,7 +3,7 @@ import json { Json }
 import ./fixtures/files { without_spaces }
 import ./fixtures/shop { ShopConfig, ShopFlag }
 
-const saved = without_spaces(`
+const saved_config = without_spaces(`
   {
     "flags": [
       {"name": "cart", "default": "classic", "prerequisites": [], "rules": []},
@@ -62,8 +62,8 @@ fn grown_config() -> ShopConfig {
 }
 
 test "the saved form keeps the buckets that each experiment grew into" {
-  expect without_spaces(grown_config().to_json()) == saved
-  expect ShopConfig.from_json(saved) == grown_config()
+  expect without_spaces(grown_config().to_json()) == saved_config
+  expect ShopConfig.from_json(saved_config) == grown_config()
 }
 
 test "a damaged file is refused" {
@@ -78,13 +78,13 @@ test "a damaged file is refused" {
     (`"rollout"`, `"rolout"`),
   )
 
-  expect saved.contains(good)
-  expect ShopConfig.from_json(saved.replace(good, bad)) fails json.Error { .. }
+  expect saved_config.contains(good)
+  expect ShopConfig.from_json(saved_config.replace(good, bad)) fails json.Error { .. }
 }
 
 test "a value or a condition of the wrong type is refused, and its flag is named" {
   (good, bad) = each((`"express"`, `"expresso"`), (`"NZ"`, `64`))
-  expect ShopConfig.from_json(saved.replace(good, bad)) fails json.Error {
+  expect ShopConfig.from_json(saved_config.replace(good, bad)) fails json.Error {
     path: "flags.checkout",
     ..,
   }
@@ -92,7 +92,7 @@ test "a value or a condition of the wrong type is refused, and its flag is named
 
 test "a file is checked as any configuration is" {
   expect ShopConfig.from_json(
-    saved.replace(`"flag":"cart"`, `"flag":"checkout"`)
+    saved_config.replace(`"flag":"cart"`, `"flag":"checkout"`)
   ) fails :circular_prerequisites(["checkout"])
 }
 

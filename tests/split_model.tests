@@ -38,7 +38,7 @@ fn bucket_counts(arms: [Name], weights: [u8; 5]) -> Map<Name, Int> {
   counts
 }
 
-fn apply(edit config: ShopConfig, edit model: Model, change: Change) {
+fn change_both(edit config: ShopConfig, edit model: Model, change: Change) {
   match change {
     :reweigh(weights, first) => {
       wanted = bucket_counts(model.arms, weights)
@@ -88,7 +88,7 @@ test "a split agrees with the model, and a bucket only goes from an arm that shr
 
   var before = owners_in(config)
   for change in changes {
-    apply(edit config, edit model, change)
+    change_both(edit config, edit model, change)
     after = owners_in(config)
     expect after == model.owners
     expect config.shares("checkout", "designs")
