@@ -1,8 +1,8 @@
-import featureflags { Experiment, Exposure, Layer, Prerequisite, Rollout, Rule }
+import featureflags { Arm, Experiment, Exposure, Layer, Prerequisite, Rollout, Rule, Split }
 import json
 import ./fixtures/designs { checkout, decide_at }
 import ./fixtures/fast_lane { fast_lane, pages }
-import ./fixtures/shop { ShopConfig, ShopFlag, Shopper, decide }
+import ./fixtures/shop { Design, ShopConfig, ShopFlag, Shopper, decide }
 
 const urgent = Experiment { layer: "copy", name: "urgent" }
 
@@ -66,6 +66,29 @@ test "a rule with only a rollout gives no exposure, even ahead of a split" {
   ramp = Rollout { percent: 50, salt: "ramp-1" }
   flag.rules.insert(0, Rule { name: "ramp", rollout: ramp, value: :express })
   expect decide_at(ShopConfig.build([flag]), "checkout", 0).exposures().is_empty()
+}
+
+fn with_one_arm(name: Str) -> ShopFlag {
+  split = Split<Design>.new(name, [Arm { name: "only", value: :express, share: 100 }])
+  ShopFlag { name, default: :classic, rules: [Rule { name: "all", split }] }
+}
+
+test "exposures can follow the order in which the flags were given, and a restart keeps it" {
+  c = ShopFlag {
+    name: "c",
+    default: :classic,
+    prerequisites: ["a", "b"].map(flag => Prerequisite<Design> { flag, value: :express }),
+  }
+
+  (first, second) = each(("a", "b"), ("b", "a"))
+  var config = ShopConfig.build([with_one_arm(first), with_one_arm(second), c])
+  expect config == ShopConfig.build([with_one_arm(second), with_one_arm(first), c])
+
+  if each(false, true) { config = ShopConfig.from_json(config.to_json()) }
+  expect decide(config, "c", Shopper { id: 7 }).exposures() == [
+    Exposure { flag: first, rule: "all", arm: "only" },
+    Exposure { flag: second, rule: "all", arm: "only" },
+  ]
 }
 
 test "exposures can be logged as JSON" {

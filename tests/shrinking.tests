@@ -1,6 +1,7 @@
-import featureflags { Layer, LayerError }
-import ./fixtures/fast_lane { ids_in_trial, pages, shop_with }
-import ./fixtures/shop { ShopConfig, Shopper, decide }
+import featureflags { Experiment, Exposure, Layer, LayerError, Rule }
+import ./fixtures/designs { checkout }
+import ./fixtures/fast_lane { fast_lane, ids_in_trial, pages, shop_with }
+import ./fixtures/shop { ShopConfig, ShopDecision, Shopper, decide, refusal, trial }
 
 // An older experiment has ended, so there are free buckets below those of "fast-lane".
 fn pages_after_old() -> Layer {
@@ -69,4 +70,91 @@ test "growing again takes the lowest free buckets, and not those that were given
   layer.shrink("fast-lane", 10)
   layer.grow("fast-lane", 30)
   expect buckets_of(layer, "fast-lane") == span(0, 2999)
+}
+
+// In layer "pages", key 7 has bucket 5425, and key 9 has 2383.
+fn checkout_for(config: ShopConfig, id: Int) -> ShopDecision {
+  decide(config, "checkout", Shopper { id })
+}
+
+test "a subject stays in until the experiment shrinks past its very bucket" {
+  var config = ShopConfig.build([trial("checkout", fast_lane)], [pages(60)])
+  config.shrink("pages", "fast-lane", 54.26)
+  expect checkout_for(config, 7).value() == :express
+
+  config.shrink("pages", "fast-lane", 54.25)
+  expect checkout_for(config, 7).value() == :classic
+  expect checkout_for(config, 7).exposures().is_empty()
+}
+
+test "shrinking hands a subject to a later rule" {
+  urgent = Experiment { layer: "copy", name: "urgent" }
+  var wording = Layer.new("copy", salt: "copy-1"), flag = trial("checkout", fast_lane)
+  wording.add("urgent", 100)
+  flag.rules.push(Rule { name: "bold", experiment: urgent, value: :one_page })
+
+  var config = ShopConfig.build([flag], [pages(60), wording])
+  before = checkout_for(config, 7)
+  expect before.value() == :express
+  expect before.exposures() == [Exposure { flag: "checkout", rule: "trial", experiment: fast_lane }]
+
+  config.shrink("pages", "fast-lane", 30)
+  after = checkout_for(config, 7)
+  expect after.exposures() == [Exposure { flag: "checkout", rule: "bold", experiment: urgent }]
+  expect "{after}" == """
+    checkout is one_page by rule "bold"
+      rule "trial": outside experiment fast-lane; bucket 5425 of layer pages is free
+      rule "bold": matched; bucket 7198 of layer copy belongs to urgent
+    """
+}
+
+fn arms_seen(config: ShopConfig, id: Int) -> List<Text?> {
+  checkout_for(config, id).exposures().map(exposure => exposure.arm)
+}
+
+test "arms outlast a rollback, a restart and growing again" {
+  var flag = checkout()
+  flag.rules[0].experiment = fast_lane
+  var config = ShopConfig.build([flag], [pages(60)])
+  expect arms_seen(config, 7) == ["a"] and arms_seen(config, 9) == ["b"]
+
+  config.shrink("pages", "fast-lane", 30)
+  expect arms_seen(config, 7).is_empty() and arms_seen(config, 9) == ["b"]
+
+  config = ShopConfig.from_json(config.to_json())
+  config.grow("pages", "fast-lane", 60)
+  expect arms_seen(config, 7) == ["a"] and arms_seen(config, 9) == ["b"]
+}
+
+fn with_full_layer() -> ShopConfig {
+  var layer = pages(60)
+  layer.add("search", 40)
+  ShopConfig.build([trial("checkout", fast_lane)], [layer])
+}
+
+test "shrinking makes room for another experiment" {
+  var config = with_full_layer()
+  expect refusal(() => config.grow("pages", "search", 50))
+    == "that needs 10.00% more of the layer, but only 0.00% is free"
+
+  config.shrink("pages", "fast-lane", 50)
+  config.grow("pages", "search", 50)
+  expect buckets_of(config.layers["pages"], "search") == span(5000, 9999)
+  expect "{checkout_for(config, 7)}".lines().has(
+    `  rule "trial": outside experiment fast-lane; bucket 5425 of layer pages belongs to search`
+  )
+}
+
+test "each refusal about a layer has its words" {
+  var config = with_full_layer()
+  config.shrink("pages", "fast-lane", 50)
+  config.grow("pages", "search", 50)
+  expect refusal(() => config.grow("pages", "search", 40))
+    == "going from 50.00% to 40.00% would drop subjects"
+  expect refusal(() => config.shrink("nowhere", "search", 40)) == "there's no layer named nowhere"
+  expect refusal(() => config.shrink("pages", "menu", 0))
+    == "the layer has no experiment named menu"
+
+  var layer = copy config.layers["pages"]
+  expect refusal(() => layer.add("search", 0)) == "the layer already has an experiment named search"
 }

@@ -1,7 +1,8 @@
 import featureflags {
   ConfigError, Experiment, Layer, LayerError, Prerequisite, Rollout, Rule, SplitError,
 }
-import ./fixtures/shop { ShopConfig, ShopFlag, Shopper, decide, decide_with_hash }
+import ./fixtures/fast_lane { pages, shop_with }
+import ./fixtures/shop { ShopConfig, ShopFlag, Shopper, decide, decide_with_hash, refusal }
 
 fn shop_config() -> ShopConfig {
   var layer = Layer.new("pages", "pepper")
@@ -91,6 +92,18 @@ test "every prerequisite is put into words, and so is every flag behind them" {
       prerequisite ledger: met, as it's classic
     ledger is classic by default, as no rule matched
     """
+}
+
+test "each refusal to widen has its words" {
+  (flag, rule, words) = each(
+    ("checkout", "ramp", "going from 75.00% to 50.00% would drop subjects"),
+    ("checkout", "trial", "rule trial of flag checkout has no rollout"),
+    ("checkout", "rump", "flag checkout has no rule named rump"),
+    ("cart", "ramp", "there's no flag named cart"),
+  )
+
+  var config = shop_with([pages()])
+  expect refusal(() => config.widen(flag, rule, 50)) == words
 }
 
 test "each refusal about a split has its words" {
