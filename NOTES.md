@@ -1,7 +1,7 @@
 # Notes
 
 ## Open questions about the spec
-None.
+- **Is it all right that an update asks some programs for one `stet accept`?** The owner asked for layers and splits to share the code that saves them, and also that programs which import the package need no edit. No program's source or saved file changes. But Stet records that code among a program's saved types, and can't prove that the new code reads as the old did. So a program that has recorded a saved configuration's types won't build until it vouches for `Layer` and `Split`, as README.md shows. Only leaving the two readers and writers apart would avoid that.
 
 ## Rules that must always hold
 1. The same configuration and context always give me the same decision.

@@ -1,12 +1,13 @@
-// Which arm of a split holds each bucket. An arm is known here by its position in the split.
-part division_spec, proofs/handing_over
+// Who holds each bucket. An owner is known here by its position among a split's arms, or among a
+// layer's experiments while that's being saved or loaded.
+part division_spec, spans, proofs/handing_over
 
 import ./buckets {
   Bucket, BucketCount, Span, are_apart, bucket_count, covers, uncovered_span_is_apart,
 }
 
 // The buckets that follow those of the run before, up to and including `last`.
-data Run { last: Bucket, arm: Size }
+data Run { last: Bucket, owner: Size }
 
 // This keeps runs, since there may be thousands of splits, and most have only a few. Changes are
 // worked out on a list of every bucket's owner, which is then dropped.
@@ -16,24 +17,38 @@ internal type Division { runs: List<Run> }
 
 pub Division is Equal
 
-// Each run is as long as it can be, so divisions with the same owners are equal.
+// The division in which each bucket has the owner at this position.
 internal fn Division.of(owners: [Size]) -> Division {
   require owners.size == bucket_count
   claim never panics
   claim every bucket in 0..bucket_count { result.owner(bucket) == owners[bucket] }
   claim result.listed() == owners
 
-  var runs = List<Run>()
-  for bucket, arm in owners {
+  Division.by_position(owners, owner => owner)
+}
+
+// The same for owners of any type, whose position it only asks for once in each run. Each run is as
+// long as it can be, so divisions with the same owners are equal.
+internal fn Division.by_position<Owner: Owned + Copy + Equal>(
+  owners: [Owner],
+  position_of: pure fn(Owner) -> Size,
+) -> Division {
+  require owners.size == bucket_count
+  claim terminates
+  claim every bucket in 0..bucket_count { result.owner(bucket) == position_of(owners[bucket]) }
+
+  var runs = List<Run>(), first = 0
+  while first < bucket_count {
+    decreases bucket_count - first
+    invariant first == start_of(runs, runs.size) and are_rising(runs)
     invariant every at, run in runs {
-      every each in start_of(runs, at)..=run.last { owners[each] == run.arm }
+      every each in start_of(runs, at)..=run.last { position_of(owners[each]) == run.owner }
     }
 
-    invariant every each in start_of(runs, runs.size)..bucket { owners[each] == owners[bucket] }
-
-    if bucket == bucket_count - 1 or owners[bucket + 1] != arm {
-      runs.push(Run { last: bucket, arm })
-    }
+    // With `owner` on the left, a free run of a layer is searched in fewer instructions.
+    owner = copy owners[first]
+    first += (owners[first..].find_where(each => owner != each) else (bucket_count - first))
+    runs.push(Run { last: first - 1, owner: position_of(owner) })
   }
 
   Division { runs }
@@ -43,14 +58,14 @@ internal fn Division.owner(self, bucket: Bucket) -> Size {
   claim never panics
   claim terminates
   claim any at, run in @runs {
-    start_of(@runs, at) <= bucket <= run.last and result == run.arm
+    start_of(@runs, at) <= bucket <= run.last and result == run.owner
   }
 
   claim every at, run in @runs {
-    if start_of(@runs, at) <= bucket <= run.last { result == run.arm }
+    if start_of(@runs, at) <= bucket <= run.last { result == run.owner }
   }
 
-  @runs[@runs.partition_point(run => run.last < bucket)].arm
+  @runs[@runs.partition_point(run => run.last < bucket)].owner
 }
 
 // The owner of each bucket.
@@ -61,94 +76,12 @@ internal fn Division.owners(self) -> List<Size> {
   var owners = List<Size>()
   for at, run in @runs {
     invariant owners.size == start_of(@runs, at)
-    invariant every bucket, arm in owners { arm == @owner(bucket) }
+    invariant every bucket, owner in owners { owner == @owner(bucket) }
 
-    owners.grow_to(run.last + 1, run.arm)
+    owners.grow_to(run.last + 1, run.owner)
   }
 
   owners
-}
-
-// The buckets that each arm holds, from the lowest up.
-internal fn Division.spans(self, arm_count: Size) -> List<List<Span>> {
-  proved require every bucket in 0..bucket_count { @owner(bucket) < arm_count }
-  claim never panics
-  claim result.size == arm_count and are_spans_of(result, @listed())
-  claim lists_each_bucket_once(result)
-
-  var spans = List.filled(arm_count, List<Span>())
-  for at, run in @runs {
-    invariant spans.size == arm_count
-    invariant every held in spans {
-      are_apart(held) and every span in held { span.last < start_of(@runs, at) }
-    }
-
-    invariant every arm, held in spans {
-      every bucket in 0..start_of(@runs, at) { covers(held, bucket) == (@owner(bucket) == arm) }
-    }
-
-    first = if at == 0 { 0 } else { @runs[at - 1].last + 1 }
-    prove @owner(run.last) == run.arm
-    spans[run.arm].push(Span { first, last: run.last })
-  }
-
-  prove every bucket in 0..bucket_count { covers(spans[@owner(bucket)], bucket) }
-  spans
-}
-
-// Each bucket's owner, given each arm's buckets. It's none if a bucket is left out or listed twice.
-internal fn owners_from(spans: [List<Span>]) -> List<Size>? {
-  claim never panics
-  claim (result is not none) == lists_each_bucket_once(spans)
-  claim if result is some(owners) { are_spans_of(spans, owners) }
-
-  var owners = List<Size>.filled(bucket_count, 0), is_listed = List.filled(bucket_count, false)
-  for arm, held in spans {
-    invariant every each in 0..bucket_count {
-      if is_listed[each] { owners[each] < arm }
-    }
-
-    invariant every done in 0..arm {
-      every each in 0..bucket_count {
-        covers(spans[done], each) == (is_listed[each] and owners[each] == done)
-      }
-    }
-
-    spec owners_before = owners
-    spec listed_before = is_listed
-    for at, span in held {
-      // A span that overlapped an earlier one would have been refused at a bucket that they share.
-      invariant are_apart(held[..at])
-
-      for bucket in span.first..=span.last {
-        invariant every each in 0..bucket_count {
-          if covers(held[..at], each) or span.first <= each < bucket {
-            not listed_before[each] and is_listed[each] and owners[each] == arm
-          } else {
-            is_listed[each] == listed_before[each] and owners[each] == owners_before[each]
-          }
-        }
-
-        invariant every each in span.first..bucket { not covers(held[..at], each) }
-
-        prove if listed_before[bucket] {
-          owners_before[bucket] < arm and covers(spans[owners_before[bucket]], bucket)
-        }
-
-        if is_listed[bucket] { return none }
-        is_listed[bucket] = true
-        owners[bucket] = arm
-      }
-
-      proof uncovered_span_is_apart(held, at)
-    }
-  }
-
-  prove every bucket in 0..bucket_count {
-    if is_listed[bucket] { covers(spans[owners[bucket]], bucket) }
-  }
-
-  if is_listed.has(false) { none } else { owners }
 }
 
 // How many buckets each arm holds.
