@@ -127,6 +127,29 @@ internal spec fn Config.calls_for<Value: Owned + Equal, Condition: Owned>(
   @flags.get(name) is some(flag) and flag.calls_for(verdict, upstream, @layers, key, holds, hash)
 }
 
+spec fn Config.calls_for_each<Value: Owned + Equal, Condition: Owned>(
+  self,
+  upstream: Map<Text, Verdict<Value, Condition>>,
+  key: Str?,
+  holds: pure fn(Condition) -> Bool,
+  hash: pure fn([u8]) -> u64,
+) -> Bool {
+  every name, verdict in upstream { @calls_for(name, verdict, upstream, key, holds, hash) }
+}
+
+// The decision has the right verdict for this flag, and for each flag in its `upstream`.
+spec fn Config.has_right_verdicts<Value: Owned + Equal, Condition: Owned>(
+  self,
+  decision: Decision<Value, Condition>,
+  flag: Str,
+  key: Str?,
+  holds: pure fn(Condition) -> Bool,
+  hash: pure fn([u8]) -> u64,
+) -> Bool {
+  @calls_for(flag, decision.verdict, decision.upstream, key, holds, hash)
+    and @calls_for_each(decision.upstream, key, holds, hash)
+}
+
 // Each flag in `upstream` comes before this one, and is needed by it or by another of them.
 spec fn Config.lists_only_needs_of(
   self,

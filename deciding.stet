@@ -19,27 +19,7 @@ pub fn Config.decide<Value: Owned + Copy + Equal, Condition: Owned, Context>(
   claim terminates
   claim fails == not @flags.has(flag)
   claim if succeeds {
-    @calls_for(
-      flag,
-      result.verdict,
-      result.upstream,
-      key_of(context),
-      condition => holds(condition, context),
-      hash,
-    )
-  }
-
-  claim if succeeds {
-    every name, verdict in result.upstream {
-      @calls_for(
-        name,
-        verdict,
-        result.upstream,
-        key_of(context),
-        condition => holds(condition, context),
-        hash,
-      )
-    }
+    @has_right_verdicts(result, flag, key_of(context), condition => holds(condition, context), hash)
   }
 
   claim if succeeds { @lists_only_needs_of(flag, result.upstream) }
@@ -51,58 +31,52 @@ pub fn Config.decide<Value: Owned + Copy + Equal, Condition: Owned, Context>(
   }
 
   asked = @flags.position(flag) else fail UnknownFlag { flag }
-  found = @flags.value_at(asked)
-  key = key_of(context)
+  decision = @decide_at(asked, key_of(context), condition => holds(condition, context), hash)
+  proof @upstream_is_needed(flag, decision.upstream)
+  decision
+}
+
+// Decides the flag at this position, after each flag that it depends on.
+fn Config.decide_at<Value: Owned + Copy + Equal, Condition: Owned>(
+  self,
+  asked: Size,
+  key: Str?,
+  holds: pure fn(Condition) -> Bool,
+  hash: pure fn([u8]) -> u64,
+) -> Decision<Value, Condition> {
+  proved require asked < @flags.size
+  claim never panics
+  claim @has_right_verdicts(result, @flags.key_at(asked), key, holds, hash)
+  claim @has_flags_at(result.upstream, upstream_of(@flags.value_at(asked), @flags))
 
   var upstream = Map<Text, Verdict<Value, Condition>>()
-  positions = upstream_of(found, @flags)
+  positions = upstream_of(@flags.value_at(asked), @flags)
   for done, position in positions {
-    invariant upstream.size == done
-    invariant every at in 0..done { @flags.position(upstream.key_at(at)) == positions[at] }
-    invariant every name, verdict in upstream {
-      @calls_for(name, verdict, upstream, key, condition => holds(condition, context), hash)
-    }
+    invariant @has_flags_at(upstream, positions[..done])
+    invariant @calls_for_each(upstream, key, holds, hash)
 
-    next = @flags.value_at(position).decide(
-      @conditions.value_at(position),
-      upstream,
-      @layers,
-      key,
-      condition => holds(condition, context),
-      hash,
-    )
-    prove not upstream.has(@flags.key_at(position))
-    prove @calls_for(
-      @flags.key_at(position),
-      next,
-      upstream,
-      key,
-      condition => holds(condition, context),
-      hash,
-    )
-    spec before = upstream
-    spec added = next
-    upstream[@flags.key_at(position)] = next
-    proof @upstream_stays_right(
-      @flags.key_at(position),
-      added,
-      before,
-      upstream,
-      key,
-      condition => holds(condition, context),
-      hash,
-    )
+    spec before = upstream  // The lemma below compares the map with how it was.
+    upstream[@flags.key_at(position)] = @verdict_at(position, upstream, key, holds, hash)
+    proof @upstream_stays_right(@flags.key_at(position), before, upstream, key, holds, hash)
   }
 
-  proof @upstream_is_needed(flag, upstream, positions)
-
-  verdict = found.decide(
-    @conditions.value_at(asked),
-    upstream,
-    @layers,
-    key,
-    condition => holds(condition, context),
-    hash,
-  )
+  verdict = @verdict_at(asked, upstream, key, holds, hash)
   Decision { verdict, upstream }
+}
+
+// Decides just the flag at this position, given the verdicts of its prerequisites.
+fn Config.verdict_at<Value: Owned + Copy + Equal, Condition: Owned>(
+  self,
+  at: Size,
+  upstream: Map<Text, Verdict<Value, Condition>>,
+  key: Str?,
+  holds: pure fn(Condition) -> Bool,
+  hash: pure fn([u8]) -> u64,
+) -> Verdict<Value, Condition> {
+  proved require at < @flags.size
+  proved require every each in @flags.value_at(at).prerequisites { upstream.has(each.flag) }
+  claim never panics
+  claim @calls_for(@flags.key_at(at), result, upstream, key, holds, hash)
+
+  @flags.value_at(at).decide(@conditions.value_at(at), upstream, @layers, key, holds, hash)
 }
