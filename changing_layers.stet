@@ -10,21 +10,13 @@ pub fn Config.grow(edit self, layer: Str, experiment: Str, percent: Percent) fai
   claim if fails {
     identical(self, old self)
   } else {
-    @layers.get(layer)?.share(experiment) == percent
+    (old self).layers.get(layer) is some(before)
+      and @layers.get(layer) is some(after)
+      and after.share(experiment) == percent
+      and after.is_grown_from(before, experiment)
   }
 
-  claim identical(@flags, old @flags)
-  claim every other: Text {
-    other == layer or identical(@layers.get(other), (old self).layers.get(other))
-  }
-
-  claim if (old self).layers.get(layer) is some(before) {
-    @layers.get(layer) is some(after)
-      and after.took_only_free_buckets(before, experiment)
-      and after.took_the_lowest_buckets(before)
-      and identical(after.experiments, before.experiments)
-      and after.kept_pins(before)
-  }
+  claim @is_same_but_for_layer(old self, layer)
 
   edit found = @layers.get(layer) else fail :unknown_layer(layer)
   found.grow(experiment, percent)

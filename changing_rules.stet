@@ -7,7 +7,7 @@ pub fn Config.widen(edit self, flag: Str, rule: Str, percent: Percent) fails Rol
   claim never panics
   claim succeeds == ((old self).percent_of(flag, rule) is some(current) and current <= percent)
   claim if fails { identical(self, old self) } else { @percent_of(flag, rule) == percent }
-  claim @is_same_but_for_percent(old self, flag, rule)
+  claim @is_same_but_for_rule(old self, flag, rule, :percent)
 
   edit found = @flags.get(flag) else fail :unknown_flag(flag)
   at = found.rules.find_where(each => each.name == rule) else fail :unknown_rule(flag, rule)
@@ -47,7 +47,7 @@ pub fn Config.reweigh<Value: Owned + Copy, Condition: Owned>(
       and after.is_reweighed_from(before, shares)
   }
 
-  claim @is_same_but_for_split(old self, flag, rule)
+  claim @is_same_but_for_rule(old self, flag, rule, :split)
 
   @split_of(flag, rule).reweigh(shares)
 }
@@ -66,7 +66,7 @@ pub fn Config.add_arm(edit self, flag: Str, rule: Str, arm: Str, take value: Val
       and after.has_added(before, arm, old value)
   }
 
-  claim @is_same_but_for_split(old self, flag, rule)
+  claim @is_same_but_for_rule(old self, flag, rule, :split)
 
   @split_of(flag, rule).add(arm, value)
 }
@@ -84,7 +84,7 @@ pub fn Config.remove_arm(edit self, flag: Str, rule: Str, arm: Str) fails SplitE
       and after.has_removed(before, arm)
   }
 
-  claim @is_same_but_for_split(old self, flag, rule)
+  claim @is_same_but_for_rule(old self, flag, rule, :split)
 
   @split_of(flag, rule).remove(arm)
 }

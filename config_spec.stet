@@ -191,12 +191,19 @@ spec fn Config.percent_of(self, flag: Str, rule: Str) -> Percent? {
   rules[try rules.find_where(each => each.name == rule)].rollout?.percent
 }
 
-// Nothing is different, even in its order, except perhaps this one rollout's percentage.
-spec fn Config.is_same_but_for_percent(
+// A rule's split, or none if there's no such split.
+internal spec fn Config.split_in(self, flag: Str, rule: Str) -> read Split<Value>? {
+  rules = (try @flags.get(flag)).rules
+  rules[try rules.find_where(each => each.name == rule)].split
+}
+
+// Nothing is different, even in its order, except perhaps that part of this one rule.
+spec fn Config.is_same_but_for_rule(
   self,
   before: Config<Value, Condition>,
   flag: Str,
   rule: Str,
+  changed: RulePart,
 ) -> Bool {
   identical(@layers, before.layers)
     and @flags.size == before.flags.size
@@ -205,7 +212,7 @@ spec fn Config.is_same_but_for_percent(
       spec was = before.flags.value_at(at)
       @flags.key_at(at) == before.flags.key_at(at)
         and (identical(now, was)
-          or (@flags.key_at(at) == flag and now.is_same_but_for_percent(was, rule)))
+          or (@flags.key_at(at) == flag and now.is_same_but_for_rule(was, rule, changed)))
     }
 }
 
@@ -214,30 +221,6 @@ spec fn Config.is_same_but_for_layer(self, before: Config<Value, Condition>, lay
   identical(@flags, before.flags) and @layers.keys() == before.layers.keys() and every other: Text {
     other == layer or identical(@layers.get(other), before.layers.get(other))
   }
-}
-
-// A rule's split, or none if there's no such split.
-internal spec fn Config.split_in(self, flag: Str, rule: Str) -> read Split<Value>? {
-  rules = (try @flags.get(flag)).rules
-  rules[try rules.find_where(each => each.name == rule)].split
-}
-
-// Nothing is different, even in its order, except perhaps what this one rule's split holds.
-spec fn Config.is_same_but_for_split(
-  self,
-  before: Config<Value, Condition>,
-  flag: Str,
-  rule: Str,
-) -> Bool {
-  identical(@layers, before.layers)
-    and @flags.size == before.flags.size
-    and every at in 0..@flags.size {
-      spec now = @flags.value_at(at)
-      spec was = before.flags.value_at(at)
-      @flags.key_at(at) == before.flags.key_at(at)
-        and (identical(now, was)
-          or (@flags.key_at(at) == flag and now.is_same_but_for_split(was, rule)))
-    }
 }
 
 // The two have the same layers, and the same flags apart from what values and conditions hold.

@@ -14,7 +14,7 @@ import json { Json }
 import ./buckets
 import ./decision
 import ./errors
-import ./flag as flags { SharedConditions }
+import ./flag as flags { RulePart, SharedConditions }
 import ./layer as layers
 import ./split as splits
 import ./saved_config { SavedConfig, from_saved, has_same_targeting, to_saved }

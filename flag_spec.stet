@@ -180,38 +180,34 @@ spec fn Rule.is_reported_by<Value: Owned, Condition: Owned>(
   }
 }
 
-// Nothing is different, except perhaps the percentage of this rule's rollout.
-internal spec fn Flag.is_same_but_for_percent<Value: Owned, Condition: Owned>(
+// What a change to a configuration may alter in a rule: its rollout's percentage, or its split.
+internal spec type RulePart = percent | split
+
+// Nothing is different, except perhaps that part of this one rule.
+internal spec fn Flag.is_same_but_for_rule<Value: Owned, Condition: Owned>(
   self,
   before: Flag<Value, Condition>,
   rule: Str,
+  changed: RulePart,
 ) -> Bool {
   identical(self, Flag { ..before, rules: @rules })
     and @rules.size == before.rules.size
     and every at, was in before.rules {
-      identical(@rules[at], was)
-        or (was.name == rule
-          and was.rollout is some(narrow)
-          and @rules[at].rollout is some(wide)
-          and identical(@rules[at], Rule {
-            ..was,
-            rollout: Rollout { ..narrow, percent: wide.percent },
-          }))
+      identical(@rules[at], was) or (was.name == rule and @rules[at].is_same_but_for(was, changed))
     }
 }
 
-// Nothing is different, except perhaps what this rule's split holds.
-internal spec fn Flag.is_same_but_for_split<Value: Owned, Condition: Owned>(
+spec fn Rule.is_same_but_for<Value: Owned, Condition: Owned>(
   self,
-  before: Flag<Value, Condition>,
-  rule: Str,
+  before: Rule<Value, Condition>,
+  changed: RulePart,
 ) -> Bool {
-  identical(self, Flag { ..before, rules: @rules })
-    and @rules.size == before.rules.size
-    and every at, was in before.rules {
-      identical(@rules[at], was)
-        or (was.name == rule and identical(@rules[at], Rule { ..was, split: @rules[at].split }))
-    }
+  match changed {
+    :percent => before.rollout is some(was)
+      and @rollout is some(now)
+      and identical(self, Rule { ..before, rollout: Rollout { ..was, percent: now.percent } })
+    :split => identical(self, Rule { ..before, split: @split })
+  }
 }
 
 internal spec fn Flag.needs<Value: Owned, Condition: Owned>(self, other: Str) -> Bool {

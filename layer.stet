@@ -81,10 +81,7 @@ pub fn Layer.grow(edit self, experiment: Str, percent: Percent) fails LayerError
   claim never panics
   claim succeeds == (old self).can_grow(experiment, percent)
   claim if fails { identical(self, old self) } else { @share(experiment) == percent }
-  claim @took_only_free_buckets(old self, experiment)
-  claim @took_the_lowest_buckets(old self)
-  claim identical(@experiments, old @experiments)
-  claim @kept_pins(old self)
+  claim @is_grown_from(old self, experiment)
   claim if (old self).share(experiment) == percent { identical(self, old self) }
 
   current = @share(experiment) else fail :unknown_experiment(experiment)
@@ -181,10 +178,7 @@ fn Layer.check_room(self, extra: BucketCount) fails LayerError {
 fn Layer.assign(edit self, experiment: Str, count: BucketCount) {
   require @experiments.has(experiment) and count <= @free_buckets()
   claim @held_by(experiment) == (old self).held_by(experiment) + count
-  claim @took_only_free_buckets(old self, experiment)
-  claim @took_the_lowest_buckets(old self)
-  claim identical(@experiments, old @experiments)
-  claim @kept_pins(old self)
+  claim @is_grown_from(old self, experiment)
   claim if count == 0 { identical(self, old self) }
 
   name = Frozen<Text>.of(experiment)

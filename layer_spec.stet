@@ -21,6 +21,14 @@ pub spec fn Layer.took_the_lowest_buckets(self, before: Layer) -> Bool {
   }
 }
 
+// Nothing is different, except that some of the lowest free buckets are now this experiment's.
+internal spec fn Layer.is_grown_from(self, before: Layer, experiment: Str) -> Bool {
+  @took_only_free_buckets(before, experiment)
+    and @took_the_lowest_buckets(before)
+    and identical(@experiments, before.experiments)
+    and @kept_pins(before)
+}
+
 pub spec fn Layer.can_shrink(self, experiment: Str, percent: Percent) -> Bool {
   @share(experiment) is some(current) and percent <= current
 }

@@ -158,7 +158,7 @@ pub fn widening_keeps_the_decision(
 
   prove identical(narrow.flags[flag].prerequisites, config.flags[flag].prerequisites)
   prove after.verdict.prerequisites == before.verdict.prerequisites
-  prove config.flags[flag].is_same_but_for_percent(narrow.flags[flag], rule)
+  prove config.flags[flag].is_same_but_for_rule(narrow.flags[flag], rule, :percent)
 
   if after.verdict.reason == before.verdict.reason {
     after.value() == before.value()
