@@ -1,10 +1,8 @@
 // Who holds each bucket. An owner is known here by its position among a split's arms, or among a
 // layer's experiments while that's being saved or loaded.
-part division_spec, spans, proofs/handing_over
+part division_spec, spans, proofs/handing_over, proofs/reading_spans
 
-import ./buckets {
-  Bucket, BucketCount, Span, are_apart, bucket_count, covers, uncovered_span_is_apart,
-}
+import ./buckets { Bucket, BucketCount, Span, are_apart, bucket_count, covers }
 
 // The buckets that follow those of the run before, up to and including `last`.
 data Run { last: Bucket, owner: Size }

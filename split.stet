@@ -1,5 +1,5 @@
 // A split's arms, and the buckets that they hold.
-part saved_split, split_spec
+part saved_split, split_spec, proofs/saving_splits
 
 import ./buckets {
   Bucket, BucketCount, Percent, Span, bucket_count, buckets_in, covers, percent_of,

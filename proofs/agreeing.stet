@@ -12,6 +12,38 @@ spec fn looks_the_same(config: Config<Int, Int>, other: Config<Int, Int>, key: S
   }
 }
 
+// Decisions that list the same flags in `upstream` are the same throughout.
+proof fn decisions_agree(
+  config: Config<Int, Int>,
+  decision: Decision<Int, Int>,
+  other_config: Config<Int, Int>,
+  other: Decision<Int, Int>,
+  flag: Str,
+  context: Int,
+  hooks: Hooks,
+) {
+  require looks_the_same(config, other_config, hooks.key_of(context))
+  require is_right(decision.verdict, decision, config, flag, context, hooks)
+  require is_right(other.verdict, other, other_config, flag, context, hooks)
+  require has_right_upstream(decision, config, context, hooks)
+  require has_right_upstream(other, other_config, context, hooks)
+  require other.upstream.size == decision.upstream.size
+  require every at in 0..decision.upstream.size {
+    other.upstream.key_at(at) == decision.upstream.key_at(at)
+  }
+
+  claim other == decision and other.upstream.keys() == decision.upstream.keys()
+
+  prove every name, _ in decision.upstream { other.upstream.has(name) }
+  prove every name, was in decision.upstream { other.upstream.get(name) == was } by {
+    upstream_agrees(config, decision, other_config, other, name, context, hooks)
+  }
+
+  verdicts_agree(
+    config, decision, decision.verdict, other_config, other, other.verdict, flag, context, hooks,
+  )
+}
+
 // The two decisions have the same verdict for a flag that both depend on.
 proof fn upstream_agrees(
   config: Config<Int, Int>,

@@ -1,0 +1,13 @@
+// What `give_spans` needs for its proof.
+part of division
+
+proof fn uncovered_span_is_apart(spans: [Span], at: Int) {
+  require 0 <= at < spans.size and are_apart(spans[..at])
+  require every bucket in spans[at].first..=spans[at].last { not covers(spans[..at], bucket) }
+  claim are_apart(spans[..at + 1])
+
+  prove every earlier in 0..at {
+    spans[earlier].last < spans[at].first
+      or covers(spans[..at], max(spans[earlier].first, spans[at].first))
+  }
+}
