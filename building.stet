@@ -86,8 +86,8 @@ fn check_rules<Value: Owned, Condition: Owned>(
   claim if fails problem {
     match problem {
       :duplicate_rule(name, rule) => name == flag.name and repeats_rule(flag, rule)
-      :no_value_or_split(name, rule) => name == flag.name and has_rule_giving(flag, rule, 0)
-      :value_and_split(name, rule) => name == flag.name and has_rule_giving(flag, rule, 2)
+      :no_value_or_split(name, rule) => name == flag.name and has_rule_with_neither(flag, rule)
+      :value_and_split(name, rule) => name == flag.name and has_rule_with_both(flag, rule)
       :missing_experiment(name, layer, experiment) => name == flag.name
         and uses_experiment(flag, layer, experiment)
         and not (layers.get(layer) is some(found) and found.experiments.has(experiment))

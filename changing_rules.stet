@@ -5,8 +5,8 @@ part of featureflags
 // narrow one, so to roll back, build a configuration with the lower percentage.
 pub fn Config.widen(edit self, flag: Str, rule: Str, percent: Percent) fails RolloutError {
   claim never panics
-  claim succeeds == ((old self).percent_of(flag, rule) is some(current) and current <= percent)
-  claim if fails { identical(self, old self) } else { @percent_of(flag, rule) == percent }
+  claim succeeds == ((old self).rollout_percent(flag, rule) is some(current) and current <= percent)
+  claim if fails { identical(self, old self) } else { @rollout_percent(flag, rule) == percent }
   claim @is_same_but_for_rule(old self, flag, rule, :percent)
 
   edit found = @flags.get(flag) else fail :unknown_flag(flag)

@@ -22,7 +22,7 @@ spec fn has_distinct_rules<Value: Owned, Condition: Owned>(flag: Flag<Value, Con
 }
 
 spec fn has_values_or_splits<Value: Owned, Condition: Owned>(flag: Flag<Value, Condition>) -> Bool {
-  every rule in flag.rules { rule.value_and_split_count() == 1 }
+  every rule in flag.rules { rule.has_value_or_split() }
 }
 
 // Each experiment that the flag's rules name is there.
@@ -63,10 +63,10 @@ spec fn is_fault_in<Value: Owned, Condition: Owned>(
       flag.name == name and repeats_rule(flag, rule)
     }
     :no_value_or_split(name, rule) => any flag in flags {
-      flag.name == name and has_rule_giving(flag, rule, 0)
+      flag.name == name and has_rule_with_neither(flag, rule)
     }
     :value_and_split(name, rule) => any flag in flags {
-      flag.name == name and has_rule_giving(flag, rule, 2)
+      flag.name == name and has_rule_with_both(flag, rule)
     }
     :missing_experiment(name, layer, experiment) => {
       is_used = any flag in flags {
@@ -96,12 +96,24 @@ spec fn repeats_rule<Value: Owned, Condition: Owned>(
   }
 }
 
-spec fn has_rule_giving<Value: Owned, Condition: Owned>(
+// A rule of this name has neither a value nor a split.
+spec fn has_rule_with_neither<Value: Owned, Condition: Owned>(
   flag: Flag<Value, Condition>,
   name: Str,
-  count: Int,
 ) -> Bool {
-  any rule in flag.rules { rule.name == name and rule.value_and_split_count() == count }
+  any rule in flag.rules {
+    rule.name == name and rule.value is none and rule.split is none
+  }
+}
+
+// A rule of this name has both a value and a split.
+spec fn has_rule_with_both<Value: Owned, Condition: Owned>(
+  flag: Flag<Value, Condition>,
+  name: Str,
+) -> Bool {
+  any rule in flag.rules {
+    rule.name == name and rule.value is not none and rule.split is not none
+  }
 }
 
 spec fn uses_experiment<Value: Owned, Condition: Owned>(
@@ -186,7 +198,7 @@ spec fn Config.needs(self, flag: Str, other: Str) -> Bool {
 }
 
 // How wide a rule's rollout is, or none if there's no such rollout.
-spec fn Config.percent_of(self, flag: Str, rule: Str) -> Percent? {
+spec fn Config.rollout_percent(self, flag: Str, rule: Str) -> Percent? {
   rules = (try @flags.get(flag)).rules
   rules[try rules.find_where(each => each.name == rule)].rollout?.percent
 }

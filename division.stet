@@ -117,7 +117,7 @@ internal fn hand_over(edit owners: List<Size>, held: [BucketCount], wanted: [Buc
 
   // Going down from the top, the highest bucket that's given up meets the last arm that grows.
   for bucket in reverse 0..owners.size {
-    invariant takers.size == spare.sum() and is_rising(takers)
+    invariant takers.size == spare.sum() and is_in_arm_order(takers)
     invariant every arm in takers { arm < held.size and wanted[arm] > held[arm] }
     invariant every arm, left in spare { left == 0 or wanted[arm] < held[arm] }
     invariant every arm, left in spare { left <= (old owners)[..bucket].count(each => each == arm) }
@@ -160,7 +160,7 @@ fn excess(counts: [BucketCount], others: [BucketCount]) -> List<BucketCount> {
 internal fn lay_out(counts: [BucketCount]) -> List<Size> {
   proved require counts.sum() <= bucket_count
   claim never panics
-  claim is_tally_of(counts, result) and is_rising(result)
+  claim is_tally_of(counts, result) and is_in_arm_order(result)
 
   var arms = List<Size>()
   for arm, count in counts { arms.grow_by(count, arm) }

@@ -1,4 +1,5 @@
-// The terms that Division's claims are written in. Only claims use these definitions.
+// The terms that the claims of division.stet and spans.stet are written in. Only claims use these
+// definitions.
 part of division
 
 // The owner of each bucket.
@@ -13,13 +14,15 @@ spec fn start_of(runs: [Run], at: Int) -> Int {
   if 0 < at <= runs.size { runs[at - 1].last + 1 } else { 0 }
 }
 
+// Each run ends above all those before it.
 spec fn are_rising(runs: [Run]) -> Bool {
   every at, run in runs {
     every earlier in 0..at { runs[earlier].last < run.last }
   }
 }
 
-internal spec fn is_rising(arms: [Size]) -> Bool {
+// No arm is listed after a later one, though each may be listed many times.
+internal spec fn is_in_arm_order(arms: [Size]) -> Bool {
   every at, arm in arms {
     every earlier in 0..at { arms[earlier] <= arm }
   }

@@ -62,7 +62,7 @@ internal fn Flag.decide<Value: Owned + Copy + Equal, Condition: Owned>(
   proved require @has_conditions(conditions)
   proved require every each in @prerequisites { upstream.has(each.flag) }
   proved require every rule in @rules { rule.has_its_layer(layers) }
-  proved require every rule in @rules { rule.value_and_split_count() == 1 }
+  proved require every rule in @rules { rule.has_value_or_split() }
   claim never panics
   claim @calls_for(result, upstream, layers, key, holds, hash)
 

@@ -1,4 +1,6 @@
-// What it means for a flag to be decided or widened rightly. Only claims use these definitions.
+// The terms that claims about a flag are written in: first what it means to decide one rightly,
+// then what a change leaves alone, and last what a flag and its rules have. Only claims use these
+// definitions.
 part of flag
 
 // The verdict has the value and the reason that the flag calls for, and it explains them truly.
@@ -234,7 +236,7 @@ spec fn Rule.has_its_layer<Value: Owned, Condition: Owned>(self, layers: Map<Tex
   if @experiment is some(experiment) { layers.has(experiment.layer) } else { true }
 }
 
-// How many of a value and a split the rule has. It should be 1.
-internal spec fn Rule.value_and_split_count<Value: Owned, Condition: Owned>(self) -> Int {
-  Int(@value is not none) + Int(@split is not none)
+// It has one of the two, and not both.
+internal spec fn Rule.has_value_or_split<Value: Owned, Condition: Owned>(self) -> Bool {
+  (@value is none) != (@split is none)
 }

@@ -18,7 +18,7 @@ internal fn in_dependency_order<Value: Owned + Copy, Condition: Owned + Copy>(
     every name, kept in result { flags.get(name) is some(flag) and identical(kept, flag) }
   }
 
-  claim if fails problem { is_fault_in(problem, flags) }
+  claim if fails problem { is_prerequisite_fault_in(problem, flags) }
 
   order = sorted_positions(flags)
   var ordered = Map<Text, Flag<Value, Condition>>()
@@ -57,7 +57,7 @@ fn sorted_positions<Value: Owned, Condition: Owned>(
     }
   }
 
-  claim if fails problem { is_fault_in(problem, flags) }
+  claim if fails problem { is_prerequisite_fault_in(problem, flags) }
 
   needs =
     Graph.from_edges(flags.size, edges_of(flags)) else panic("over 2^30 flags or prerequisites")
@@ -96,7 +96,7 @@ fn edges_of<Value: Owned, Condition: Owned>(
     }
   }
 
-  claim if fails problem { is_fault_in(problem, flags) }
+  claim if fails problem { is_prerequisite_fault_in(problem, flags) }
 
   var edges = List<(Int, Int)>()
   for position in 0..flags.size {

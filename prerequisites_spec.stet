@@ -27,7 +27,7 @@ spec fn each_needs_the_next<Value: Owned, Condition: Owned>(
 }
 
 // The error names a prerequisite that really is missing, or flags that really form a circle.
-spec fn is_fault_in<Value: Owned, Condition: Owned>(
+spec fn is_prerequisite_fault_in<Value: Owned, Condition: Owned>(
   problem: ConfigError,
   flags: Map<Text, Flag<Value, Condition>>,
 ) -> Bool {

@@ -10,7 +10,7 @@ pub Split<Value: Owned + Copy> is StandIn {
 
   fn stand_in(self) -> SavedSplit<Value> {
     claim never panics
-    claim @is_saved_as(result) and is_sound(result)
+    claim @is_saved_as(result) and lists_each_bucket_and_arm_once(result)
 
     spans = @division.spans(@arms.size)
     arms = List.filled_by(@arms.size, at => {
@@ -24,7 +24,7 @@ pub Split<Value: Owned + Copy> is StandIn {
 
   fn from_stand_in(take saved: SavedSplit<Value>) -> Split<Value>? {
     claim never panics
-    claim (result is not none) == is_sound(old saved)
+    claim (result is not none) == lists_each_bucket_and_arm_once(old saved)
     claim if result is some(loaded) { loaded.is_saved_as(old saved) }
 
     nobody = saved.arms.size
@@ -52,7 +52,7 @@ spec fn Split.is_saved_as(self, saved: SavedSplit<Value>) -> Bool {
     }
 }
 
-spec fn is_sound<Value: Owned>(saved: SavedSplit<Value>) -> Bool {
+spec fn lists_each_bucket_and_arm_once<Value: Owned>(saved: SavedSplit<Value>) -> Bool {
   spans = saved.arms.map(arm => arm.buckets)
   lists_every_bucket(spans) and lists_no_bucket_twice(spans) and every at, arm in saved.arms {
     every earlier in 0..at { saved.arms[earlier].name != arm.name }

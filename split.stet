@@ -5,7 +5,7 @@ import ./buckets {
   Bucket, BucketCount, Percent, Span, bucket_count, buckets_in, covers, percent_of,
 }
 import ./division {
-  Division, are_spans_of, hand_over, is_handed_over, is_rising, is_tally_of, lay_out,
+  Division, are_spans_of, hand_over, is_handed_over, is_in_arm_order, is_tally_of, lay_out,
   lists_every_bucket, lists_no_bucket_twice, owners_from, tally,
 }
 import ./errors { SplitError, Total }
@@ -32,7 +32,9 @@ pub fn Split.new<Value: Owned + Copy>(salt: Str, arms: [Arm<Value>]) -> Split<Va
   claim never panics
   claim succeeds == (has_distinct_arms(arms) and arms.sum(arm => arm.share.units) == 10_000)
   claim if succeeds {
-    result.salt == salt and identical(result.arms[..], arms) and is_rising(result.division.listed())
+    result.salt == salt
+      and identical(result.arms[..], arms)
+      and is_in_arm_order(result.division.listed())
   }
 
   if repeated_name(arms) is some(name) { fail :duplicate_arm(name) }

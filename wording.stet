@@ -32,21 +32,21 @@ fn Verdict.lines<Value: Owned + Equal + Printable, Condition: Owned + Printable>
     :no_rule_matched => "by default, as no rule matched"
   }
 
-  var lines: List<Text> = ["{@flag} is {legible(@value.printed())} {why}"]
+  var lines: List<Text> = ["{@flag} is {legible(@value)} {why}"]
   for check in @prerequisites { lines.push("  prerequisite {check.flag}: {check.words()}") }
   for attempt in @attempts { lines.push("  rule \"{attempt.rule}\": {attempt.words()}") }
   lines
 }
 
 fn PrerequisiteCheck.words<Value: Owned + Equal + Printable>(self) -> Text {
-  if @is_met() { return "met, as it's {legible(@actual.printed())}" }
-  "not met, as it's {legible(@actual.printed())} and not {legible(@wanted.printed())}"
+  if @is_met() { return "met, as it's {legible(@actual)}" }
+  "not met, as it's {legible(@actual)} and not {legible(@wanted)}"
 }
 
 fn Attempt.words<Condition: Owned + Printable>(self) -> Text {
   var words = match @outcome {
     :matched => "matched"
-    :failed_condition(condition) => "condition {legible(condition.value.printed())} doesn't hold"
+    :failed_condition(condition) => "condition {legible(condition.value)} doesn't hold"
     :no_key => "the subject has no key"
     :outside_experiment(name) => "outside experiment {name}"
     :outside_rollout => "outside the rollout"
@@ -74,8 +74,11 @@ fn Attempt.words<Condition: Owned + Printable>(self) -> Text {
   words
 }
 
-// The text of a value or a condition, in quotes if it would be hard to see or would break its line.
-fn legible(text: Str) -> Text {
+// A value or a condition, as an explanation prints it.
+fn legible<T: Printable>(item: T) -> Text { quoted_if_needed(item.printed()) }
+
+// Puts text in quotes if it would be hard to see or would break its line.
+fn quoted_if_needed(text: Str) -> Text {
   claim not result.bytes.has('\n') and not result.bytes.has('\r')
 
   has_unseen_end = text.is_empty() or text.starts_with(" ") or text.ends_with(" ")
