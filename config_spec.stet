@@ -127,39 +127,52 @@ spec fn uses_experiment<Value: Owned, Condition: Owned>(
 }
 
 // Whether this is the right verdict for the flag of that name, given the verdicts in `upstream`.
-internal spec fn Config.calls_for<Value: Owned + Equal, Condition: Owned>(
+internal spec fn Config.calls_for<Value: Owned + Equal, Condition: Owned, Context>(
   self,
   name: Str,
   verdict: Verdict<Value, Condition>,
   upstream: Map<Text, Verdict<Value, Condition>>,
   key: Str?,
-  holds: pure fn(Condition) -> Bool,
+  context: Context,
+  holds: pure fn(Condition, Context) -> Bool,
   hash: pure fn([u8]) -> u64,
 ) -> Bool {
-  @flags.get(name) is some(flag) and flag.calls_for(verdict, upstream, @layers, key, holds, hash)
+  @flags.get(name) is some(flag)
+    and flag.calls_for(
+      verdict,
+      upstream,
+      @layers,
+      key,
+      condition => holds(condition, context),
+      hash,
+    )
 }
 
-spec fn Config.calls_for_each<Value: Owned + Equal, Condition: Owned>(
+spec fn Config.calls_for_each<Value: Owned + Equal, Condition: Owned, Context>(
   self,
   upstream: Map<Text, Verdict<Value, Condition>>,
   key: Str?,
-  holds: pure fn(Condition) -> Bool,
+  context: Context,
+  holds: pure fn(Condition, Context) -> Bool,
   hash: pure fn([u8]) -> u64,
 ) -> Bool {
-  every name, verdict in upstream { @calls_for(name, verdict, upstream, key, holds, hash) }
+  every name, verdict in upstream {
+    @calls_for(name, verdict, upstream, key, context, holds, hash)
+  }
 }
 
 // The decision has the right verdict for this flag, and for each flag in its `upstream`.
-spec fn Config.has_right_verdicts<Value: Owned + Equal, Condition: Owned>(
+spec fn Config.has_right_verdicts<Value: Owned + Equal, Condition: Owned, Context>(
   self,
   decision: Decision<Value, Condition>,
   flag: Str,
   key: Str?,
-  holds: pure fn(Condition) -> Bool,
+  context: Context,
+  holds: pure fn(Condition, Context) -> Bool,
   hash: pure fn([u8]) -> u64,
 ) -> Bool {
-  @calls_for(flag, decision.verdict, decision.upstream, key, holds, hash)
-    and @calls_for_each(decision.upstream, key, holds, hash)
+  @calls_for(flag, decision.verdict, decision.upstream, key, context, holds, hash)
+    and @calls_for_each(decision.upstream, key, context, holds, hash)
 }
 
 // Each flag in `upstream` comes before this one, and is needed by it or by another of them.

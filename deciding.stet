@@ -19,7 +19,7 @@ pub fn Config.decide<Value: Owned + Copy + Equal, Condition: Owned, Context>(
   claim terminates
   claim fails == not @flags.has(flag)
   claim if succeeds {
-    @has_right_verdicts(result, flag, key_of(context), condition => holds(condition, context), hash)
+    @has_right_verdicts(result, flag, key_of(context), context, holds, hash)
   }
 
   claim if succeeds { @lists_only_needs_of(flag, result.upstream) }
@@ -31,52 +31,46 @@ pub fn Config.decide<Value: Owned + Copy + Equal, Condition: Owned, Context>(
   }
 
   asked = @flags.position(flag) else fail UnknownFlag { flag }
-  decision = @decide_at(asked, key_of(context), condition => holds(condition, context), hash)
-  proof @upstream_is_needed(flag, decision.upstream)
-  decision
-}
-
-// Decides the flag at this position, after each flag that it depends on.
-fn Config.decide_at<Value: Owned + Copy + Equal, Condition: Owned>(
-  self,
-  asked: Size,
-  key: Str?,
-  holds: pure fn(Condition) -> Bool,
-  hash: pure fn([u8]) -> u64,
-) -> Decision<Value, Condition> {
-  proved require asked < @flags.size
-  claim never panics
-  claim @has_right_verdicts(result, @flags.key_at(asked), key, holds, hash)
-  claim @has_flags_at(result.upstream, upstream_of(@flags.value_at(asked), @flags))
+  key = key_of(context)
 
   var upstream = Map<Text, Verdict<Value, Condition>>()
   positions = upstream_of(@flags.value_at(asked), @flags)
   for done, position in positions {
     invariant @has_flags_at(upstream, positions[..done])
-    invariant @calls_for_each(upstream, key, holds, hash)
+    invariant @calls_for_each(upstream, key, context, holds, hash)
 
+    name = @flags.key_at(position)
     spec before = upstream  // The lemma below compares the map with how it was.
-    upstream[@flags.key_at(position)] = @verdict_at(position, upstream, key, holds, hash)
-    proof @upstream_stays_right(@flags.key_at(position), before, upstream, key, holds, hash)
+    upstream[name] = @verdict_at(position, upstream, key, context, holds, hash)
+    proof @upstream_stays_right(name, before, upstream, key, context, holds, hash)
   }
 
-  verdict = @verdict_at(asked, upstream, key, holds, hash)
+  proof @upstream_is_needed(flag, upstream, positions)
+  verdict = @verdict_at(asked, upstream, key, context, holds, hash)
   Decision { verdict, upstream }
 }
 
 // Decides just the flag at this position, given the verdicts of its prerequisites.
-fn Config.verdict_at<Value: Owned + Copy + Equal, Condition: Owned>(
+fn Config.verdict_at<Value: Owned + Copy + Equal, Condition: Owned, Context>(
   self,
   at: Size,
   upstream: Map<Text, Verdict<Value, Condition>>,
   key: Str?,
-  holds: pure fn(Condition) -> Bool,
+  context: Context,
+  holds: pure fn(Condition, Context) -> Bool,
   hash: pure fn([u8]) -> u64,
 ) -> Verdict<Value, Condition> {
   proved require at < @flags.size
   proved require every each in @flags.value_at(at).prerequisites { upstream.has(each.flag) }
   claim never panics
-  claim @calls_for(@flags.key_at(at), result, upstream, key, holds, hash)
+  claim @calls_for(@flags.key_at(at), result, upstream, key, context, holds, hash)
 
-  @flags.value_at(at).decide(@conditions.value_at(at), upstream, @layers, key, holds, hash)
+  @flags.value_at(at).decide(
+    @conditions.value_at(at),
+    upstream,
+    @layers,
+    key,
+    condition => holds(condition, context),
+    hash,
+  )
 }

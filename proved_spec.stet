@@ -102,7 +102,8 @@ spec fn is_right(
     verdict,
     decision.upstream,
     hooks.key_of(context),
-    condition => hooks.holds(condition, context),
+    context,
+    (c, x) => hooks.holds(c, x),
     bytes => hooks.hash(bytes),
   )
 }
