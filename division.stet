@@ -32,6 +32,7 @@ internal fn Division.by_position<Owner: Owned + Copy + Equal>(
   position_of: pure fn(Owner) -> Size,
 ) -> Division {
   require owners.size == bucket_count
+  claim never panics
   claim terminates
   claim every bucket in 0..bucket_count { result.owner(bucket) == position_of(owners[bucket]) }
 

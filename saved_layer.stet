@@ -23,7 +23,8 @@ pub Layer is StandIn {
     claim @is_saved_as(result) and lists_no_bucket_twice(result.experiments.values())
     claim has_sound_pins(result)
 
-    division = Division.by_position(@owners, owner => @position_of(owner))
+    nobody: Size = @experiments.size
+    division = Division.by_position(@owners, owner => @position_of(owner) else nobody)
     spans = division.spans(@experiments.size)
     spec listed = spans  // The loop below uses `spans` up.
     prove every at, held in listed {
@@ -76,10 +77,10 @@ pub Layer is StandIn {
   }
 }
 
-// The position of a bucket's owner in `experiments`, or the one after the last if it's free.
-fn Layer.position_of(self, owner: Frozen<Text>?) -> Size {
-  name = owner else return @experiments.size
-  @experiments.position(name[..]) else panic("a bucket's owner is one of the experiments")
+// The position of a bucket's owner in `experiments`, or none if the bucket is free.
+fn Layer.position_of(self, owner: Frozen<Text>?) -> Size? {
+  name = try owner
+  @experiments.position(name[..])
 }
 
 // Each pinned key's experiment. It's none if a key is pinned twice, or to an unknown experiment.
