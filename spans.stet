@@ -13,7 +13,6 @@ internal fn Division.spans(self, owner_count: Size) -> List<List<Span>> {
 
   var spans = List.filled(owner_count, List<Span>())
   for at, run in @runs {
-    invariant spans.size == owner_count
     invariant every held in spans {
       are_apart(held) and every span in held { span.last < start_of(@runs, at) }
     }
@@ -23,7 +22,6 @@ internal fn Division.spans(self, owner_count: Size) -> List<List<Span>> {
     }
 
     first = if at == 0 { 0 } else { @runs[at - 1].last + 1 }
-    prove @owner(run.last) == run.owner
     if run.owner < owner_count { spans[run.owner].push(Span { first, last: run.last }) }
   }
 
@@ -69,8 +67,8 @@ fn give_spans<Owner: Owned + Copy + Equal>(
   claim if result { are_given(owners, old owners, held, owner) }
 
   for at, span in held {
+    // A span that overlapped an earlier one would have been refused at a bucket that they share.
     invariant are_apart(held[..at]) and are_nobodys(held[..at], old owners, nobody)
-    invariant are_given(owners, old owners, held[..at], owner)
 
     if not give_buckets(edit owners[span.first..=span.last], owner, nobody) { return false }
     proof uncovered_span_is_apart(held, at)

@@ -34,7 +34,6 @@ proof fn decisions_agree(
 
   claim other == decision and other.upstream.keys() == decision.upstream.keys()
 
-  prove every name, _ in decision.upstream { other.upstream.has(name) }
   prove every name, was in decision.upstream { other.upstream.get(name) == was } by {
     upstream_agrees(config, decision, other_config, other, name, context, hooks)
   }

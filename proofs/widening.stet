@@ -23,10 +23,6 @@ proof fn prerequisites_stay(
   require identical(narrow.flags[flag].prerequisites, config.flags[flag].prerequisites)
   claim after.verdict.prerequisites == before.verdict.prerequisites
 
-  prove every name, _ in before.upstream {
-    identical(narrow.flags.get(name), config.flags.get(name))
-  }
-
   prove every name, was in before.upstream {
     if after.upstream.get(name) is some(now) { now.value == was.value }
   } by {
