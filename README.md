@@ -159,7 +159,7 @@ Stet takes several minutes to report those errors, so it's quicker to accept bot
 ```sh
 stet accept src/main.stet from_deps/acme_featureflags/layer.Layer:same from_deps/acme_featureflags/split.Split:same
 ```
-Despite what that prints about going back, the only new thing in a file is a layer's `pins` field, which is written only if the layer has pins. A version from before pins refuses a file that has one, so update the readers before you pin a key.
+That warns about going back to an earlier release, but sharing the code changed nothing in the files. Pins did add a `pins` field, which a layer is only saved with if it has any. A version from before pins refuses a file that has that field, so update the readers before you pin a key.
 
 ## Calls
 A call that's refused says why, and changes nothing. A call that changes or lists something refuses a flag, rule, rollout, split, arm, layer or experiment that isn't there. A percentage is always the new total, and not an amount to add.
@@ -255,7 +255,7 @@ proved.stet lists the promises that take several calls to state, and each call h
 
 ### Where the proofs stop
 - **A restart is only partly proved.** Saving turns a configuration into plain records, and then writes those as JSON. Only the step to and from the records is proved, as follows.
-  - The record of a layer or a split is always accepted, and gives back the same name, salt, experiments, arms and pins, with the same owner for each bucket. An edited record of one is refused just for the faults that "Saving and loading" lists.
+  - The record of a layer or a split is always accepted, and gives back the same name, salt, experiments, arms and pins, with the same owner for each bucket. If you edit a file and it still reads as records, a layer or a split is refused just for the faults that "Saving and loading" lists.
   - If a configuration saves and loads, it keeps its layers and its flags. Each flag keeps the names of its prerequisites, and its rules in order. Each rule keeps its name, experiment and rollout, and its split's salt, arm names and buckets.
 - **The proofs are about a decision's data, and not its words.** The step that quotes a value or a condition is proved to leave no line feed or carriage return, but that an explanation puts each of them through that step is only tested.
 - **Most promises only cover calls that return.** `decide` is also proved to end without a panic, if your three functions do, and so are making a layer's record and reading it back. The calls that change a configuration or a layer are proved not to panic, as are `Split.new`, `shares`, `pinned_keys` and `exposures`. No proof covers running out of memory, or how long a call takes.
