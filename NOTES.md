@@ -1,7 +1,7 @@
 # Notes
 
 ## Open questions about the spec
-- **Is it all right that an update asks some programs for one `stet accept`?** The owner asked for layers and splits to share the code that saves them, and also that programs which import the package need no edit. No program's source or saved file changes. But Stet records that code among a program's saved types, and can't prove that the new code reads as the old did. So a program that has recorded a saved configuration's types won't build until it vouches for `Layer` and `Split`, as README.md shows. Only leaving the two readers and writers apart would avoid that.
+None.
 
 ## Rules that must always hold
 1. The same configuration and context always give me the same decision.
@@ -15,6 +15,7 @@
 9. A pinned key is in its experiment until I unpin it. Pinning or unpinning a key changes no other key's decisions, and no experiment's share.
 10. Every bucket of a split belongs to exactly one arm, and each arm holds exactly its share. My arm changes only by a reweighing, and then only from an arm that shrank to one that grew.
 11. All of this lasts across a restart: a configuration that's saved and loaded is the same one, as far as my types' JSON goes.
+12. After an update that changes no behavior, my program builds with no edit, and with nothing to accept or vouch for. The one exception is a program that recorded its saved types at fc4e7df, as README.md says.
 
 ## Other rules that a user would notice
 - A prerequisite is met by the other flag's value, even if that's its default. Every prerequisite is decided and reported, and the reason names the first that's unmet.

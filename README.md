@@ -151,15 +151,26 @@ If your two types are `Json`, then `config.to_json()` gives the text to save, an
 - **Mark your own types as saved,** with `is Json { is_saved = true }`. Otherwise `stet accept` doesn't record them, and nothing warns you that renaming a case makes a saved configuration unreadable. Only what their JSON holds is saved, so a `skip` field or the spaces in a `RawJson` won't come back.
 
 ### Updating from an earlier version
-Your code and your saved files need no change. But `stet accept` records this package's code for saving along with your types, and Stet can't prove that newer code reads old files in the same way.
-- A program that recorded its saved types before pins gets two `old-bytes` errors about `Layer` on updating, one of which says that saved layers may be unreadable. They're readable, and accepting with `Layer:same` is safe.
-- A program that recorded them after that, but before layers and splits shared their code for saving (spans.stet), gets those two as well. Either kind of program also gets one about `Split`, and accepting with `Split:same` is safe too.
+Your code and your saved files need no change, and most programs have nothing to accept. But `stet accept` records this package's code for saving along with your types, so a program that last recorded them with one of the versions below gets `old-bytes` errors on updating. Its files are still readable, even where an error says that they may not be, and the command that's given is safe.
 
-Stet takes several minutes to report those errors, so it's quicker to accept both as soon as you've updated:
+**From before pins,** it gets two errors about `Layer`:
+```sh
+stet accept src/main.stet from_deps/acme_featureflags/layer.Layer:same
+```
+That warns about going back to an earlier release, which only matters once you pin a key. A version from before pins refuses a file that has any, so update the readers first.
+
+**From before splits,** which came earlier still, it gets one error about `Layer`, and two that ask whether `Flag` and `Rule` were renamed. The same warning then goes for splits too.
+```sh
+package=from_deps/acme_featureflags
+stet accept src/main.stet $package/layer.Layer:same \
+  $package/flag.Flag=$package/saved_config.SavedFlag $package/flag.Rule=$package/saved_config.SavedRule
+```
+
+**From fc4e7df,** the only version that has a file spans.stet, it gets two errors about `Layer` and one about `Split`, even if it vouched for both on updating to that version. A build takes minutes to report them, so it's quicker to accept as soon as you've updated:
 ```sh
 stet accept src/main.stet from_deps/acme_featureflags/layer.Layer:same from_deps/acme_featureflags/split.Split:same
 ```
-That warns about going back to an earlier release, but sharing the code changed nothing in the files. Pins did add a `pins` field, which a layer is only saved with if it has any. A version from before pins refuses a file that has that field, so update the readers before you pin a key.
+That warns that an earlier release "drops or refuses such data", but fc4e7df writes and reads just the same files.
 
 ## Calls
 A call that's refused says why, and changes nothing. A call that changes or lists something refuses a flag, rule, rollout, split, arm, layer or experiment that isn't there. A percentage is always the new total, and not an amount to add.
@@ -270,6 +281,7 @@ It's the compiler, and not a proof, that makes the same configuration and contex
 - It's only tested that your values and conditions come back the same, including each flag's default and the value that a prerequisite asks for. `to_json` checks on every call that each of them can be read back.
 - The calls that aren't named above are only tested to end without a panic. `build` does panic on more than 2^30 flags or prerequisites.
 - Only tests cover which error a refused change or `Split.new` gives, and the wording of explanations and errors, including what's quoted and how an optional prints.
+- That a program which recorded its saved types at af001ca has nothing to accept on updating is tested, by test/updating.sh. The commands for the other versions were only tried by hand.
 - Only tests show how close a share of subjects comes to its percentage.
 - It's only tested that large conditions and values don't slow a decision that has no use for them. tests/costs.tests counts the bytes that deciding allocates, and test/large_data.stet times it.
 

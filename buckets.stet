@@ -1,4 +1,5 @@
 // How subjects are spread over buckets, and how many buckets a percentage stands for.
+part proofs/reading_spans
 
 pub const bucket_count = 10_000
 
@@ -45,6 +46,16 @@ internal spec fn are_apart(spans: [Span]) -> Bool {
   every at, span in spans {
     every earlier in 0..at {
       spans[earlier].last < span.first or span.last < spans[earlier].first
+    }
+  }
+}
+
+internal spec fn lists_no_bucket_twice(spans: [List<Span>]) -> Bool {
+  every owner, held in spans {
+    are_apart(held) and every earlier in 0..owner {
+      every bucket in 0..bucket_count {
+        not (covers(held, bucket) and covers(spans[earlier], bucket))
+      }
     }
   }
 }

@@ -1,11 +1,13 @@
-// Who holds each bucket. An owner is known here by its position among a split's arms, or among a
-// layer's experiments while that's being saved or loaded.
-part division_spec, spans, proofs/handing_over, proofs/reading_spans
+// Which arm of a split holds each bucket. An arm is known here by its position in the split.
+part division_spec, saved_division, proofs/handing_over
 
-import ./buckets { Bucket, BucketCount, Span, are_apart, bucket_count, covers }
+import ./buckets {
+  Bucket, BucketCount, Span, are_apart, bucket_count, covers, lists_no_bucket_twice,
+  uncovered_span_is_apart,
+}
 
 // The buckets that follow those of the run before, up to and including `last`.
-data Run { last: Bucket, owner: Size }
+data Run { last: Bucket, arm: Size }
 
 // This keeps runs, since there may be thousands of splits, and most have only a few. Changes are
 // worked out on a list of every bucket's owner, which is then dropped.
@@ -15,39 +17,25 @@ internal type Division { runs: List<Run> }
 
 pub Division is Equal
 
-// The division in which each bucket has the owner at this position.
+// Each run is as long as it can be, so divisions with the same owners are equal.
 internal fn Division.of(owners: [Size]) -> Division {
   require owners.size == bucket_count
   claim never panics
+  claim terminates
   claim every bucket in 0..bucket_count { result.owner(bucket) == owners[bucket] }
   claim result.listed() == owners
 
-  Division.by_position(owners, owner => owner)
-}
-
-// The same for owners of any type, whose position it only asks for once in each run. Each run is as
-// long as it can be, so divisions with the same owners are equal.
-internal fn Division.by_position<Owner: Owned + Copy + Equal>(
-  owners: [Owner],
-  position_of: pure fn(Owner) -> Size,
-) -> Division {
-  require owners.size == bucket_count
-  claim never panics
-  claim terminates
-  claim every bucket in 0..bucket_count { result.owner(bucket) == position_of(owners[bucket]) }
-
-  var runs = List<Run>(), first = 0
-  while first < bucket_count {
-    decreases bucket_count - first
-    invariant first == start_of(runs, runs.size) and are_rising(runs)
+  var runs = List<Run>()
+  for bucket, arm in owners {
     invariant every at, run in runs {
-      every each in start_of(runs, at)..=run.last { position_of(owners[each]) == run.owner }
+      every each in start_of(runs, at)..=run.last { owners[each] == run.arm }
     }
 
-    // With `owner` on the left, a free run of a layer is searched in fewer instructions.
-    owner = copy owners[first]
-    first += (owners[first..].find_where(each => owner != each) else (bucket_count - first))
-    runs.push(Run { last: first - 1, owner: position_of(owner) })
+    invariant every each in start_of(runs, runs.size)..bucket { owners[each] == owners[bucket] }
+
+    if bucket == bucket_count - 1 or owners[bucket + 1] != arm {
+      runs.push(Run { last: bucket, arm })
+    }
   }
 
   Division { runs }
@@ -57,14 +45,14 @@ internal fn Division.owner(self, bucket: Bucket) -> Size {
   claim never panics
   claim terminates
   claim any at, run in @runs {
-    start_of(@runs, at) <= bucket <= run.last and result == run.owner
+    start_of(@runs, at) <= bucket <= run.last and result == run.arm
   }
 
   claim every at, run in @runs {
-    if start_of(@runs, at) <= bucket <= run.last { result == run.owner }
+    if start_of(@runs, at) <= bucket <= run.last { result == run.arm }
   }
 
-  @runs[@runs.partition_point(run => run.last < bucket)].owner
+  @runs[@runs.partition_point(run => run.last < bucket)].arm
 }
 
 // The owner of each bucket.
@@ -75,9 +63,9 @@ internal fn Division.owners(self) -> List<Size> {
   var owners = List<Size>()
   for at, run in @runs {
     invariant owners.size == start_of(@runs, at)
-    invariant every bucket, owner in owners { owner == @owner(bucket) }
+    invariant every bucket, arm in owners { arm == @owner(bucket) }
 
-    owners.grow_to(run.last + 1, run.owner)
+    owners.grow_to(run.last + 1, run.arm)
   }
 
   owners

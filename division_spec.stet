@@ -1,5 +1,4 @@
-// The terms that the claims of division.stet and spans.stet are written in. Only claims use these
-// definitions.
+// The terms that Division's claims are written in. Only claims use these definitions.
 part of division
 
 // The owner of each bucket.
@@ -58,72 +57,17 @@ internal spec fn is_handed_over(
   }
 }
 
-// Each owner's spans list just the buckets that it holds, and any other bucket is nobody's.
+// Each arm's spans list just the buckets that it holds, once each.
 internal spec fn are_spans_of(spans: [List<Span>], owners: [Size]) -> Bool {
-  are_known = every owner in owners { owner <= spans.size }
-  are_known
-    and owners.size == bucket_count
-    and every owner, held in spans { lists_buckets_of(owner, held, owners) }
-}
-
-// These spans list just the buckets that the owner holds, once each.
-spec fn lists_buckets_of<Owner: Equal>(owner: Owner, held: [Span], owners: [Owner]) -> Bool {
-  are_apart(held) and every bucket, each in owners { covers(held, bucket) == (each == owner) }
-}
-
-internal spec fn lists_no_bucket_twice(spans: [List<Span>]) -> Bool {
-  every owner, held in spans {
-    are_apart(held) and every earlier in 0..owner {
-      every bucket in 0..bucket_count {
-        not (covers(held, bucket) and covers(spans[earlier], bucket))
-      }
-    }
+  are_known = every arm in owners { arm < spans.size }
+  are_known and owners.size == bucket_count and every arm, held in spans {
+    are_apart(held)
+      and every bucket in 0..bucket_count { covers(held, bucket) == (owners[bucket] == arm) }
   }
 }
 
-internal spec fn lists_every_bucket(spans: [List<Span>]) -> Bool {
-  every bucket in 0..bucket_count {
+internal spec fn lists_each_bucket_once(spans: [List<Span>]) -> Bool {
+  lists_no_bucket_twice(spans) and every bucket in 0..bucket_count {
     any held in spans { covers(held, bucket) }
-  }
-}
-
-spec fn are_distinct_owners<Owner: Equal>(listed: [Owner], nobody: Owner) -> Bool {
-  every at, owner in listed {
-    owner != nobody and every earlier in 0..at { listed[earlier] != owner }
-  }
-}
-
-// The first `count` owners hold just the buckets in their spans, and the rest are nobody's.
-spec fn are_read_from<Owner: Equal>(
-  owners: [Owner],
-  spans: [List<Span>],
-  listed: [Owner],
-  nobody: Owner,
-  count: Int,
-) -> Bool {
-  are_known = every owner in owners {
-    owner == nobody or any at in 0..count { owner == listed[at] }
-  }
-
-  owners.size == bucket_count
-    and are_known
-    and every at in 0..count { lists_buckets_of(listed[at], spans[at], owners) }
-}
-
-spec fn are_nobodys<Owner: Equal>(held: [Span], owners: [Owner], nobody: Owner) -> Bool {
-  every bucket, owner in owners {
-    if covers(held, bucket) { owner == nobody }
-  }
-}
-
-// The buckets in the spans have gone to the owner, and any other is as it was.
-spec fn are_given<Owner: Equal>(
-  after: [Owner],
-  before: [Owner],
-  held: [Span],
-  owner: Owner,
-) -> Bool {
-  after.size == before.size and every bucket, now in after {
-    now == if covers(held, bucket) { owner } else { before[bucket] }
   }
 }

@@ -1,10 +1,10 @@
 // A layer's buckets, the experiments that hold them, and the keys that are pinned to those.
-part layer_spec, saved_layer
+part layer_spec, saved_layer, proofs/loading_layers
 
 import ./buckets {
-  Bucket, BucketCount, Percent, Span, bucket_count, buckets_in, covers, percent_of,
+  Bucket, BucketCount, Percent, Span, are_apart, bucket_count, buckets_in, covers,
+  lists_no_bucket_twice, percent_of, uncovered_span_is_apart,
 }
-import ./division { Division, lists_no_bucket_twice, owners_from }
 import ./errors { LayerError }
 
 // Experiments that mustn't share a subject. Each subject has one bucket in a layer, and each bucket

@@ -1,5 +1,8 @@
 // The form in which a layer is saved. It lists each experiment's buckets and not its percentage,
 // since which buckets it holds depends on the order in which the experiments grew.
+//
+// saved_division.stet does much the same for a split, and the two have to stay apart. Importers
+// record this code, so even sharing one line of it stops their builds (AGENTS.md).
 part of layer
 
 pub data SavedLayer {
@@ -23,23 +26,25 @@ pub Layer is StandIn {
     claim @is_saved_as(result) and lists_no_bucket_twice(result.experiments.values())
     claim has_sound_pins(result)
 
-    nobody: Size = @experiments.size
-    division = Division.by_position(@owners, owner => @position_of(owner) else nobody)
-    spans = division.spans(@experiments.size)
-    spec listed = spans  // The loop below uses `spans` up.
-    prove every at, held in listed {
-      every bucket in 0..bucket_count {
-        covers(held, bucket) == (@owner(bucket) == @experiments.key_at(at))
-      }
-    }
-
     var experiments = Map<Text, List<Span>>()
-    experiments.reserve(spans.size)
-    for at, held in take spans {
-      invariant experiments.keys() == @experiments.keys()[..at]
-        and experiments.values() == listed[..at]
+    for name in @experiments { experiments[name] = [] }
+    for bucket in 0..bucket_count {
+      invariant experiments.keys() == @experiments.keys()
+      invariant every _, listed in experiments {
+        every span in listed { span.last < bucket }
+      }
 
-      experiments[@experiments.key_at(at)] = held
+      invariant every _, listed in experiments { are_apart(listed) }
+      invariant every name, listed in experiments {
+        every done in 0..bucket { covers(listed, done) == (@owner(done) == name) }
+      }
+
+      edit spans = experiments[@owner(bucket) else continue]
+      if edit spans.last() is some(span) and span.last == bucket - 1 {
+        span.last = bucket
+      } else {
+        spans.push(Span { first: bucket, last: bucket })
+      }
     }
 
     pins = @pins.map((key, experiment) => SavedPin { key, experiment })
@@ -58,37 +63,54 @@ pub Layer is StandIn {
       == (lists_no_bucket_twice((old saved).experiments.values()) and has_sound_pins(old saved))
     claim if result is some(loaded) { loaded.is_saved_as(old saved) }
 
-    pins = try saved.checked_pins()
-    names: List<Frozen<Text>?> = saved.experiments.map((name, _) => Frozen<Text>.of(name))
+    var layer = Layer.new(saved.name, saved.salt)
+    for experiment, spans in saved.experiments {
+      invariant layer.experiments.keys()
+        == saved.experiments.keys()[..saved.experiments.size - _rest.size()]
+      invariant every done in layer.experiments { layer.has_loaded(done, saved) }
 
-    // This moves the names and spans out of the saved form, where `keys` and `values` would copy.
-    var experiments = Set<Text>(), spans = List<List<Span>>()
-    experiments.reserve(names.size)
-    for done, (name, held) in take saved.experiments.into_list() {
-      invariant experiments.keys() == (old saved).experiments.keys()[..done]
-      invariant spans == (old saved).experiments.values()[..done]
+      spec loaded = layer
+      layer.experiments.add(experiment)
+      name = Frozen<Text>.of(experiment)
+      for at, span in spans {
+        invariant are_apart(spans[..at])
+        invariant every each in 0..bucket_count {
+          layer.took_if(covers(spans[..at], each), each, experiment, loaded)
+        }
 
-      experiments.put(name)
-      spans.push(held)
+        for bucket in span.first..=span.last {
+          invariant every each in 0..bucket_count {
+            layer.took_if(
+              covers(spans[..at], each) or span.first <= each < bucket,
+              each,
+              experiment,
+              loaded,
+            )
+          }
+
+          invariant every each in span.first..bucket { not covers(spans[..at], each) }
+
+          prove if covers(spans[..at], bucket) { not are_apart(spans) }
+          prove covers(spans, bucket)
+          prove if loaded.owner(bucket) is some(other) {
+            other != experiment
+              and saved.experiments.get(other) is some(others)
+              and covers(others, bucket)
+          }
+
+          if layer.owners[bucket] is not none { return none }
+          layer.owners[bucket] = name
+        }
+
+        proof uncovered_span_is_apart(spans, at)
+      }
     }
 
-    owners = try owners_from(spans, names, nobody: none)
-    Layer { name: saved.name, salt: saved.salt, experiments, owners, pins }
+    pins = saved.pins else return layer
+    if not pins.all(pin => layer.experiments.has(pin.experiment)) { return none }
+    layer.pins = Map.of(pins, pin => (pin.key, pin.experiment))
+    if layer.pins.size == pins.size { layer } else { none }
   }
-}
-
-// The position of a bucket's owner in `experiments`, or none if the bucket is free.
-fn Layer.position_of(self, owner: Frozen<Text>?) -> Size? {
-  name = try owner
-  @experiments.position(name[..])
-}
-
-// Each pinned key's experiment. It's none if a key is pinned twice, or to an unknown experiment.
-fn SavedLayer.checked_pins(self) -> Map<Text, Text>? {
-  listed = @pins else return Map<Text, Text>()
-  if not listed.all(pin => @experiments.has(pin.experiment)) { return none }
-  pins = Map.of(listed, pin => (pin.key, pin.experiment))
-  if pins.size == listed.size { pins } else { none }
 }
 
 // The two have the same name, salt, experiments and pins, and each experiment has the same buckets.

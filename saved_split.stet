@@ -17,8 +17,6 @@ pub Split<Value: Owned + Copy> is StandIn {
       SavedArm { name: @arms[at].name, value: @arms[at].value, buckets: spans[at] }
     })
 
-    prove arms.map(arm => arm.buckets) == spans
-    prove every bucket in 0..bucket_count { covers(spans[@division.owner(bucket)], bucket) }
     SavedSplit { salt: @salt, arms }
   }
 
@@ -27,11 +25,7 @@ pub Split<Value: Owned + Copy> is StandIn {
     claim (result is not none) == lists_each_bucket_and_arm_once(old saved)
     claim if result is some(loaded) { loaded.is_saved_as(old saved) }
 
-    nobody = saved.arms.size
-    positions = List<Size>.filled_by(saved.arms.size, at => at)
-    owners = try owners_from(saved.arms.map(arm => arm.buckets), positions, nobody)
-    if owners.has(nobody) { return none }
-
+    owners = try owners_from(saved.arms.map(arm => arm.buckets))
     counts = tally(owners, saved.arms.size)
     arms = List.filled_by(saved.arms.size, at => {
       Arm { name: saved.arms[at].name, value: saved.arms[at].value, share: percent_of(counts[at]) }
@@ -53,8 +47,7 @@ spec fn Split.is_saved_as(self, saved: SavedSplit<Value>) -> Bool {
 }
 
 spec fn lists_each_bucket_and_arm_once<Value: Owned>(saved: SavedSplit<Value>) -> Bool {
-  spans = saved.arms.map(arm => arm.buckets)
-  lists_every_bucket(spans) and lists_no_bucket_twice(spans) and every at, arm in saved.arms {
+  lists_each_bucket_once(saved.arms.map(arm => arm.buckets)) and every at, arm in saved.arms {
     every earlier in 0..at { saved.arms[earlier].name != arm.name }
   }
 }

@@ -6,7 +6,7 @@ import ./buckets {
 }
 import ./division {
   Division, are_spans_of, hand_over, is_handed_over, is_in_arm_order, is_tally_of, lay_out,
-  lists_every_bucket, lists_no_bucket_twice, owners_from, tally,
+  lists_each_bucket_once, owners_from, tally,
 }
 import ./errors { SplitError, Total }
 

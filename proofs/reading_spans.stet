@@ -1,7 +1,7 @@
-// What `give_spans` needs for its proof.
-part of division
+// What `Layer.from_stand_in` and `owners_from` both need for their proofs.
+part of buckets
 
-proof fn uncovered_span_is_apart(spans: [Span], at: Int) {
+internal proof fn uncovered_span_is_apart(spans: [Span], at: Int) {
   require 0 <= at < spans.size and are_apart(spans[..at])
   require every bucket in spans[at].first..=spans[at].last { not covers(spans[..at], bucket) }
   claim are_apart(spans[..at + 1])
