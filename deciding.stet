@@ -50,8 +50,9 @@ pub fn Config.decide<Value: Owned + Copy + Equal, Condition: Owned, Context>(
   Decision { verdict, upstream }
 }
 
-// Decides just the flag at this position, given the verdicts of its prerequisites.
-fn Config.verdict_at<Value: Owned + Copy + Equal, Condition: Owned, Context>(
+// Decides just the flag at this position, given the verdicts of its prerequisites. It's inline
+// since every decision would pay for the call.
+inline fn Config.verdict_at<Value: Owned + Copy + Equal, Condition: Owned, Context>(
   self,
   at: Size,
   upstream: Map<Text, Verdict<Value, Condition>>,
