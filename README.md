@@ -172,6 +172,8 @@ stet accept src/main.stet from_deps/acme_featureflags/layer.Layer:same from_deps
 ```
 That warns that an earlier release "drops or refuses such data", but fc4e7df writes and reads just the same files.
 
+If a type of your own has a `StandIn` that builds a configuration, Stet may ask about that type too. Add the word that its error gives, such as `src/main.Settings:same`, to the same command.
+
 ## Calls
 A call that's refused says why, and changes nothing. A call that changes or lists something refuses a flag, rule, rollout, split, arm, layer or experiment that isn't there. A percentage is always the new total, and not an amount to add.
 
